@@ -1,0 +1,21 @@
+# Notes
+
+## Open questions
+- **Should the notes be heard?** SPEC.md asks for a terminal program, and a terminal can't play a chord without running another program. So notes are shown and not played.
+- **Should progress be saved?** SPEC.md doesn't ask for it, so no file is written, and any room can be visited at any time.
+
+## Rules that must always hold
+1. My echoes perform my moves in order, one every second or fourth turn, and never skip one.
+2. A door opens when all its notes sound on the same turn, and at no other time. Then it stays open.
+3. Nobody walks through a wall or a shut door. It absorbs that figure's move, and the others carry on.
+4. Every room that I'm given can be crossed, and only by opening all its doors.
+5. The strip tells me the truth about what my echoes will do.
+6. Undo puts everything back exactly as it was.
+
+## Other rules
+- A rest is a move too. It takes a turn, and the echoes repeat it.
+- A tile chimes when a figure steps onto it. Standing on it, resting or bumping into a wall is silent.
+- Any figure may sound any of a door's notes, however far from the door. Extra notes do no harm.
+- A door opens at the end of its turn, so it still absorbs a move that's made on that turn.
+- Figures pass through each other, and may share a tile.
+- A room is crossed when the player reaches the exit. The echoes needn't.
