@@ -1,0 +1,70 @@
+// What a room is made of. Nothing here changes while the room is being crossed.
+
+pub table Note | letter: Str {
+  c            | "C"
+  d            | "D"
+  e            | "E"
+  f            | "F"
+  g            | "G"
+  a            | "A"
+  b            | "B"
+}
+
+// A figure takes one step every `period` turns. The player steers the lead.
+pub table Figure | period: Size {
+  lead           | 1
+  half           | 2
+  quarter        | 4
+}
+
+pub table Move | dx: Int | dy: Int | arrow: Str {
+  up           | 0       | -1      | "↑"
+  down         | 0       | 1       | "↓"
+  left         | -1      | 0       | "←"
+  right        | 1       | 0       | "→"
+  rest         | 0       | 0       | "·"
+}
+
+// A tile's column and row, counted from the top left.
+pub data Spot { x: Int, y: Int }
+
+pub fn Spot.after(self, move: Move) -> Spot { Spot { x: @x + move.dx, y: @y + move.dy } }
+
+pub type Tile = floor | wall | chime(Note) | exit
+
+// A door without notes would open by itself.
+pub type Chord = List<Note> where it.size > 0
+
+// A door stands on a floor tile.
+pub data Door { spot: Spot, chord: Chord }
+
+pub data Room {
+  rows: List<List<Tile>>,
+  doors: List<Door>,
+  // Where each figure comes in, in the order of `Figure`.
+  doorways: [Spot; 3],
+}
+
+pub fn Room.width(self) -> Size { @rows.first()?.size else 0 }
+
+pub fn Room.height(self) -> Size { @rows.size }
+
+pub fn Room.doorway(self, figure: Figure) -> Spot { @doorways[Int(figure)] }
+
+// Everything outside the room is wall.
+pub fn Room.tile(self, spot: Spot) -> Tile {
+  row = @rows.get(spot.y) else return :wall
+  row.get(spot.x) else :wall
+}
+
+pub fn Room.set_tile(edit self, spot: Spot, tile: Tile) { @rows[spot.y][spot.x] = tile }
+
+// Lists every spot in the room, row by row.
+pub fn Room.spots(self) -> List<Spot> {
+  var spots = List<Spot>()
+  for y, row in @rows {
+    for x in 0..row.size { spots.push(Spot { x, y }) }
+  }
+
+  spots
+}
