@@ -1,0 +1,136 @@
+// The rules of the game: what one move does to the three figures and the doors.
+import ./room { Figure, Move, Note, Room, Spot }
+
+// A move as one figure performed it. If a wall absorbed it, `to` is the same as `from`.
+pub data Step { move: Move, from: Spot, to: Spot, note: Note? }
+
+pub fn Step.was_absorbed(self) -> Bool { @move is not :rest and @to == @from }
+
+// A room, and all that has happened in it. Turns are counted from 1.
+pub type Crossing {
+  pub readonly room: Room,
+  // The player's moves, one for each turn.
+  pub readonly walk: List<Move>,
+  // The steps that each figure has taken, in the order of `Figure`.
+  parts: [List<Step>; 3],
+  // For each of the room's doors, the turn on which it opened.
+  pub readonly opened_on: List<Size?>,
+}
+  // Each figure has performed the start of the walk, in order and at its own speed.
+  claim performs(@parts[Int(Figure.lead)], @walk, @walk.size)
+  claim performs(@parts[Int(Figure.half)], @walk, @walk.size / 2)
+  claim performs(@parts[Int(Figure.quarter)], @walk, @walk.size / 4)
+  claim @opened_on.size == @room.doors.size
+
+spec fn performs(part: [Step], walk: [Move], count: Int) -> Bool {
+  part.size == count and count <= walk.size and every i in 0..count { part[i].move == walk[i] }
+}
+
+pub fn Crossing.new(take hall: Room) -> Crossing {
+  claim result.walk.is_empty() and result.opened_on.all(turn => turn is none)
+
+  opened_on = List<Size?>.filled(hall.doors.size, none)
+  Crossing { room: hall, walk: [], parts: [[], [], []], opened_on }
+}
+
+pub fn Crossing.after_walk(take hall: Room, walk: [Move]) -> Crossing {
+  var crossing = Crossing.new(hall)
+  for move in walk { crossing.advance(move) }
+  crossing
+}
+
+// The latest turn that was played, or 0 before the first.
+pub fn Crossing.turn(self) -> Size { @walk.size }
+
+pub fn Crossing.part(self, figure: Figure) -> [Step] { @parts[Int(figure)] }
+
+pub fn Crossing.spot(self, figure: Figure) -> Spot {
+  @part(figure).last()?.to else @room.doorway(figure)
+}
+
+// Returns none if the figure sat that turn out, or the turn hasn't been played.
+pub fn Crossing.step_on(self, turn: Size, figure: Figure) -> Step? {
+  if turn % figure.period != 0 { return none }
+  @part(figure).get(turn / figure.period - 1)
+}
+
+pub fn Crossing.is_open(self, door: Size) -> Bool { @opened_on[door] is not none }
+
+pub fn Crossing.is_blocked(self, spot: Spot) -> Bool {
+  @room.tile(spot) is :wall
+    or any door in 0..@room.doors.size { @room.doors[door].spot == spot and not @is_open(door) }
+}
+
+pub fn Crossing.is_won(self) -> Bool { @room.tile(@spot(:lead)) is :exit }
+
+// Plays one turn, in which the player makes `move`.
+pub fn Crossing.advance(edit self, move: Move) {
+  claim @walk == old @walk + [move] and @room == old @room
+  claim every figure: Figure { @spot(figure) == landing(old self, move, figure) }
+
+  // A door opens exactly when figures step onto all of its notes in this one turn.
+  claim every door in 0..@room.doors.size {
+    @is_open(door)
+      == ((old self).is_open(door) or every note in @room.doors[door].chord {
+        any figure: Figure {
+          @spot(figure) != (old self).spot(figure) and @room.tile(@spot(figure)) == :chime(note)
+        }
+      })
+  }
+
+  // Nobody jumps, or gets into a wall or a door that was shut.
+  claim every figure: Figure {
+    is_fair_step(old self, (old self).spot(figure), @spot(figure))
+  }
+
+  steps = [@next_step(:lead, move), @next_step(:half, move), @next_step(:quarter, move)]
+  @walk.push(move)
+  if steps[0] is some(step) { @parts[0].push(step) }
+  if steps[1] is some(step) { @parts[1].push(step) }
+  if steps[2] is some(step) { @parts[2].push(step) }
+
+  for index, door in @room.doors {
+    is_sounded = door.chord.all(note => steps.any(step => step?.note == note))
+    if is_sounded and @opened_on[index] is none { @opened_on[index] = @walk.size }
+  }
+}
+
+// What the figure will do on the coming turn, if the player makes `move`.
+fn Crossing.next_step(self, figure: Figure, move: Move) -> Step? {
+  claim (result?.to else @spot(figure)) == landing(self, move, figure) by { cases figure }
+
+  if (@turn() + 1) % figure.period != 0 { return none }
+
+  // Only the lead has performed the whole walk so far, and so takes the new move.
+  due = @walk.get(@part(figure).size) else move
+  from = @spot(figure)
+  to = from.after(due)
+  if due is :rest or @is_blocked(to) { return Step { move: due, from, to: from, note: none } }
+  Step { move: due, from, to, note: if @room.tile(to) is :chime(note) { note } else { none } }
+}
+
+// Where the spec puts a figure once the player has made `move`.
+spec fn landing(before: Crossing, move: Move, figure: Figure) -> Spot {
+  walk = before.walk + [move]
+  pace = match figure {
+    :lead => 1
+    :half => 2
+    :quarter => 4
+  }
+
+  from = before.spot(figure)
+  if walk.size % pace != 0 { return from }
+
+  to = from.after(walk[walk.size / pace - 1])
+  if is_solid(before, to) { from } else { to }
+}
+
+spec fn is_fair_step(before: Crossing, from: Spot, to: Spot) -> Bool {
+  to == from or ((to.x - from.x).abs() + (to.y - from.y).abs() == 1 and not is_solid(before, to))
+}
+
+spec fn is_solid(crossing: Crossing, spot: Spot) -> Bool {
+  crossing.room.tile(spot) is :wall or any door in 0..crossing.room.doors.size {
+    crossing.room.doors[door].spot == spot and crossing.opened_on.get(door) == some(none)
+  }
+}

@@ -1,0 +1,97 @@
+import ./notation { read_room, read_walk }
+
+fn walked(map: [Str], chords: [Str], arrows: Str) -> Crossing {
+  Crossing.after_walk(read_room(map, chords), read_walk(arrows))
+}
+
+fn columns(crossing: Crossing) -> List<Int> { Figure.all.map(figure => crossing.spot(figure).x) }
+
+test "the echoes follow at half and quarter speed" {
+  map = ["@........", "h........", "q........"]
+  expect columns(walked(map, [], "→")) == [1, 0, 0]
+  expect columns(walked(map, [], "→→→")) == [3, 1, 0]
+  expect columns(walked(map, [], "→→→→")) == [4, 2, 1]
+  expect columns(walked(map, [], "→→←←····")) == [0, 0, 2]
+}
+
+test "a wall absorbs a move for one figure, and the others carry on" {
+  crossing = walked(["@#...", "h....", "q...."], [], "→→→→")
+  expect columns(crossing) == [0, 2, 1]
+  expect crossing.part(:lead).all(step => step.was_absorbed())
+}
+
+test "a move that a wall absorbs is spent, and isn't tried again" {
+  expect columns(walked(["...@", "#h..", "q..."], [], "←→··")) == [3, 2, 0]
+}
+
+test "a door needs its notes on the same turn" {
+  map = ["@C1>", "hE##", "q.##"]
+  expect not walked(map, ["CE"], "→·").is_open(0)  // Standing on the C is silent.
+  expect not walked(map, ["CE"], "→→").is_open(0)  // So is bumping into the door from it.
+  expect walked(map, ["CE"], "·→←→").opened_on == [4]
+}
+
+test "two figures on one note don't make a chord" {
+  expect not walked(["@.C1", "hC##", "qE##"], ["CE"], "→→").is_open(0)
+}
+
+test "a door still absorbs a move on the turn that it opens" {
+  map = ["@1>", "hC#", "q.#"]
+  expect walked(map, ["C"], "→→").is_open(0) and columns(walked(map, ["C"], "→→"))[0] == 0
+  expect not walked(map, ["C"], "→→→").is_won() and walked(map, ["C"], "→→→→").is_won()
+}
+
+test "an echo at the exit doesn't cross the room" {
+  expect not walked(["@#", "h>", "q."], [], "→→").is_won()
+}
+
+// This room is crowded, so that random walks often open its doors and go through them.
+const crowded_map = ["@CE1G", "GhC2E", "EGq3C"]
+const crowded_chords = ["CE", "G", "CEG"]
+
+// The spec's words, played on the map's own letters, with a queue of moves for each figure.
+type Model {
+  spots: List<(Int, Int)> = [(0, 0), (1, 1), (2, 2)],
+  queues: List<List<Move>> = [[], [], []],
+  shut: Text = "123",
+  turn: Int = 0,
+}
+
+fn Model.play(edit self, move: Move) {
+  @turn += 1
+  var sounded = ""
+  for figure, pace in [1, 2, 4] {
+    @queues[figure].push(move)
+    if @turn % pace != 0 { continue }
+
+    (x, y) = @spots[figure]
+    (to_x, to_y) = match @queues[figure].remove(0) {
+      :up => (x, y - 1)
+      :down => (x, y + 1)
+      :left => (x - 1, y)
+      :right => (x + 1, y)
+      :rest => continue
+    }
+
+    if 0 <= to_x < 5 and 0 <= to_y < 3 and not @shut.has(crowded_map[to_y][to_x]) {
+      @spots[figure] = (to_x, to_y)
+      sounded.push_char(Char(crowded_map[to_y][to_x]))
+    }
+  }
+
+  for index, chord in crowded_chords {
+    if chord.bytes.all(letter => sounded.has(letter)) { @shut = @shut.replace("{index + 1}", "") }
+  }
+}
+
+test "a crossing agrees with a plain model" (walk: List<Move>) {
+  var crossing = Crossing.new(read_room(crowded_map, crowded_chords)), model = Model {}
+  for move in walk {
+    crossing.advance(move)
+    model.play(move)
+    expect Figure.all.map(figure => crossing.spot(figure)).map(at => (at.x, at.y)) == model.spots
+    for door in 0..3 {
+      expect crossing.is_open(door) == not model.shut.contains("{door + 1}")
+    }
+  }
+}
