@@ -21,6 +21,7 @@ pub type Crossing {
   claim performs(@parts[Int(Figure.half)], @walk, @walk.size / 2)
   claim performs(@parts[Int(Figure.quarter)], @walk, @walk.size / 4)
   claim @opened_on.size == @room.doors.size
+  claim every opened in @opened_on { (opened else 0) <= @walk.size }
 
 spec fn performs(part: [Step], walk: [Move], count: Int) -> Bool {
   part.size == count and count <= walk.size and every i in 0..count { part[i].move == walk[i] }
@@ -83,6 +84,15 @@ pub fn Crossing.advance(edit self, move: Move) {
     is_fair_step(old self, (old self).spot(figure), @spot(figure))
   }
 
+  // What has already happened stays on record, which is what lets it be undone.
+  claim every figure in 0..3 {
+    @parts[figure][..(old @parts)[figure].size] == (old @parts)[figure]
+  }
+
+  claim every door, opened in old @opened_on {
+    @opened_on[door] == opened or (opened is none and @opened_on[door] == @walk.size)
+  }
+
   steps = [@next_step(:lead, move), @next_step(:half, move), @next_step(:quarter, move)]
   @walk.push(move)
   if steps[0] is some(step) { @parts[0].push(step) }
@@ -93,6 +103,35 @@ pub fn Crossing.advance(edit self, move: Move) {
     is_sounded = door.chord.all(note => steps.any(step => step?.note == note))
     if is_sounded and @opened_on[index] is none { @opened_on[index] = @walk.size }
   }
+}
+
+// Takes back the latest turn, if there is one.
+pub fn Crossing.undo(edit self) {
+  turn = @turn()
+  if turn == 0 { return }
+
+  @opened_on = @opened_on.map(opened => if opened == turn { none } else { opened })
+  @walk.truncate(turn - 1)
+  @parts[0].truncate(turn - 1)
+  @parts[1].truncate((turn - 1) / 2)
+  @parts[2].truncate((turn - 1) / 4)
+}
+
+pub proof fn undo_restores_everything(before: Crossing, move: Move) {
+  claim made_and_undone(before, move) == before
+}
+
+fn made_and_undone(take crossing: Crossing, move: Move) -> Crossing {
+  claim result == old crossing
+
+  crossing.advance(move)
+  crossing.undo()
+  prove crossing.walk == (old crossing).walk
+  prove crossing.opened_on == (old crossing).opened_on
+  prove crossing.parts[0] == (old crossing).parts[0]
+  prove crossing.parts[1] == (old crossing).parts[1]
+  prove crossing.parts[2] == (old crossing).parts[2]
+  crossing
 }
 
 // What the figure will do on the coming turn, if the player makes `move`.

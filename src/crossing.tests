@@ -95,3 +95,15 @@ test "a crossing agrees with a plain model" (walk: List<Move>) {
     }
   }
 }
+
+test "undo goes back through every earlier state, and stops at the start" (walk: List<Move>) {
+  hall = read_room(crowded_map, crowded_chords)
+  var crossing = Crossing.after_walk(hall, walk)
+  for turn in reverse 0..walk.size {
+    crossing.undo()
+    expect crossing == Crossing.after_walk(hall, walk[..turn])
+  }
+
+  crossing.undo()
+  expect crossing == Crossing.new(hall)
+}
