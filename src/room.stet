@@ -68,3 +68,22 @@ pub fn Room.spots(self) -> List<Spot> {
 
   spots
 }
+
+pub const directions: List<Move> = [:up, :down, :left, :right]
+
+// The fewest steps to each spot that can be reached, nearest first. Every door counts as open,
+// except those on the spots in `shut`.
+pub fn Room.distances(self, from: Spot, shut: [Spot] = []) -> Map<Spot, Int> {
+  var distances = Map.of_pairs([(from, 0)]), waiting = Deque<(Spot, Int)>()
+  waiting.push_back((from, 0))
+  while waiting.pop_front() is some((spot, distance)) {
+    for move in directions {
+      next = spot.after(move)
+      if @tile(next) is :wall or shut.has(next) or distances.has(next) { continue }
+      distances[next] = distance + 1
+      waiting.push_back((next, distance + 1))
+    }
+  }
+
+  distances
+}
