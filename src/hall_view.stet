@@ -1,6 +1,7 @@
 // Draws a room from above. A tile's upper row says what it is, and its lower row who is on it.
 import extra/tui { Frame, Style }
 import ./crossing { Crossing }
+import ./forecast { Forecast }
 import ./palette { Rgb, badge, bold, figure_color, figure_mark, ink, note_color }
 import ./room { Figure, Note, Room, Spot }
 
@@ -8,7 +9,8 @@ const tile_columns = 5
 const tile_rows = 2
 const side_wall_columns = 2
 
-pub fn draw(now: Crossing) -> Frame {
+pub fn draw(ahead: Forecast) -> Frame {
+  now = ahead.now
   hall = now.room
   columns = hall.width() * tile_columns + 2 * side_wall_columns
   var frame = Frame.new((columns, hall.height() * tile_rows + 2))
@@ -18,6 +20,8 @@ pub fn draw(now: Crossing) -> Frame {
     draw_figures(edit frame, now, spot)
   }
 
+  draw_trail(edit frame, ahead, :half, 0)
+  draw_trail(edit frame, ahead, :quarter, tile_columns - 1)
   frame
 }
 
@@ -124,5 +128,16 @@ fn draw_figures(edit frame: Frame, now: Crossing, spot: Spot) {
   for at, figure in present {
     mark = if present.size == 1 { " {figure_mark(figure)} " } else { "{figure_mark(figure)}" }
     put(edit frame, spot, 1 + at, 1, mark, badge(figure_color(figure)))
+  }
+}
+
+// Dots the tiles that an echo has yet to visit, and marks the one where it will run out of moves.
+// That's where the player's next move will find it.
+fn draw_trail(edit frame: Frame, ahead: Forecast, echo: Figure, column: Int) {
+  pending = ahead.pending(echo)
+  for at, step in pending {
+    mark = if at == pending.size - 1 { figure_mark(echo) } else { "•" }
+    style = ink(figure_color(echo), tile_color(ahead.now, step.to))
+    put(edit frame, step.to, column, 1, mark, style)
   }
 }

@@ -1,5 +1,5 @@
 // The colors and marks. Everything has a mark of its own, so the game is playable without color.
-import extra/tui { Color, Style }
+import extra/tui { Color, Frame, Style }
 import ./room { Figure, Note }
 
 pub data Rgb { red: u8, green: u8, blue: u8 }
@@ -59,5 +59,11 @@ pub fn bold(color: Rgb, paper: Rgb = night) -> Style { Style { ..ink(color, pape
 
 // Dark text on a block of color. It's drawn in reverse, so that it stands out without color too.
 pub fn badge(color: Rgb) -> Style { Style { ..bold(color), reverse: true } }
+
+pub fn blank(columns: Size, rows: Size) -> Frame {
+  var frame = Frame.new((columns, rows))
+  for row in 0..rows { frame.put(0, row, " ".repeat(columns), ink(mist)) }
+  frame
+}
 
 fn Rgb.on_terminal(self) -> Color { :rgb(@red, @green, @blue) }

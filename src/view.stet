@@ -2,15 +2,18 @@
 import extra/term_ui as ui
 import extra/tui { Frame, Key, Run }
 import ./app { App }
+import ./forecast { Forecast }
 import ./hall_view
-import ./palette { bold, ink }
+import ./palette { blank, bold, ink }
 import ./room { Move }
+import ./strip_view
 
 // The game is laid out on a stage of this size, in the middle of the terminal.
 const stage_columns = 80
 const stage_rows = 24
 const hall_top = 1
 const hall_rows = 14
+const strip_top = 15
 const message_top = 21
 
 const move_keys: List<(Key, Char, Move)> = [
@@ -56,19 +59,15 @@ fn draw(edit screen: Frame, game: App) {
 
   var stage = blank(stage_columns, stage_rows)
   draw_header(edit stage, game)
-  hall = hall_view.draw(game.crossing)
+  ahead = Forecast.new(game.crossing)
+  hall = hall_view.draw(ahead)
   stage.put_frame((stage_columns - hall.columns) / 2, hall_top + (hall_rows - hall.rows) / 2, hall)
+  stage.put_frame(0, strip_top, strip_view.draw(ahead, stage_columns))
   put_paragraph(edit stage, 1, message_top, stage_columns - 2, message(game))
   draw_key_help(edit stage)
 
   screen.put_frame(0, 0, blank(screen.columns, screen.rows))
   screen.put_frame((screen.columns - stage_columns) / 2, (screen.rows - stage_rows) / 2, stage)
-}
-
-fn blank(columns: Size, rows: Size) -> Frame {
-  var frame = Frame.new((columns, rows))
-  for row in 0..rows { frame.put(0, row, " ".repeat(columns), ink(palette.mist)) }
-  frame
 }
 
 fn put_paragraph(edit frame: Frame, left: Int, top: Int, columns: Size, text: Run) {

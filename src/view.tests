@@ -59,3 +59,34 @@ test "a small terminal asks for more room" {
 test "it draws on a terminal of any size" (columns: u8, rows: u8) {
   _ = type_in(1, "d", (columns, rows))
 }
+
+fn strip_after(number: RoomNumber, keys: Str) -> List<Text> {
+  screen_after(number, keys).lines()[strip_top..strip_top + 5].map(line => "{line.trim_end()}")
+}
+
+test "the strip puts each step under the turn on which it's performed" {
+  expect strip_after(4, "sdwd") == [
+    "           4       8       12      16      20      24      28      32",
+    "  @  ↓ → ↑×→×□ _ _ ?C_ _ _ _ _ _ _ _ _ _ _ _ _ _ _ _ _ _ _ _ _ _ _ _ _ _ _",
+    "  ½    ↓   →   ↑   →G  □   _   _   _   _   _   _   _   _   _   _   _   _",
+    "  ¼        ↓       →E      ↑       →       □       _       _       _",
+    "     A door opens on turn 8 if you step onto C in exactly 4 moves.",
+  ]
+}
+
+test "the strip marks the turn on which a door opened" {
+  expect strip_after(1, "dddd")[0].trim().starts_with("4♫")
+}
+
+test "the strip follows a long walk, and counts the steps that are out of sight" {
+  strip = strip_after(1, "s".repeat(100))
+  expect strip[0].trim().starts_with("96      100")
+  expect strip[2].ends_with("+36") and strip[3].ends_with("+68")
+  expect strip[4].trim() == "Your next move echoes on turn 202, and again on turn 404."
+}
+
+test "the hall shows where each echo is going" {
+  lines = screen_after(1, "ddd").lines()
+  expect lines.any(line => line.contains(" ½  •    ½"))
+  expect lines.any(line => line.contains(" ¼      •    •    ¼"))
+}

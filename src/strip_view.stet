@@ -1,0 +1,100 @@
+// Draws the strip of steps. It's a score with a lane for each figure and a column for each turn, so
+// the notes that sound together are above each other.
+import extra/tui { Frame }
+import ./crossing { Step }
+import ./forecast { Cue, Forecast }
+import ./palette { Percent, Rgb, badge, bold, figure_color, figure_mark, ink, note_color }
+import ./room { Figure }
+
+const label_columns = 5
+const turn_columns = 2
+const turns_shown = 35
+const past_turns_shown = 6
+
+// The strip has a ruler, the three lanes and a caption.
+pub fn draw(ahead: Forecast, columns: Size) -> Frame {
+  var frame = palette.blank(columns, 5)
+  first = max(1, ahead.now.turn() + 1 - past_turns_shown)
+  last = first + turns_shown - 1
+  cues = if ahead.now.is_won() { List<Cue>() } else { ahead.cues(last) }
+
+  draw_ruler(edit frame, ahead, first, last)
+  for figure in Figure.all { draw_lane(edit frame, ahead, figure, first, last) }
+  for cue in cues {
+    column = column_of(cue.turn, first)
+    frame.put(column, lane_row(:lead), "?{cue.note.letter}", badge(note_color(cue.note)))
+  }
+
+  if not ahead.now.is_won() { draw_caption(edit frame, ahead.now.turn(), cues.first()) }
+  frame
+}
+
+fn column_of(turn: Int, first: Int) -> Int { label_columns + (turn - first) * turn_columns }
+
+fn lane_row(figure: Figure) -> Int { 1 + Int(figure) }
+
+// Numbers the turns on which all three figures move, and marks those on which a door opens.
+fn draw_ruler(edit frame: Frame, ahead: Forecast, first: Size, last: Size) {
+  for turn in first..=last {
+    if turn % Figure.quarter.period == 0 {
+      frame.put(column_of(turn, first), 0, "{turn}", ink(palette.faint))
+    }
+  }
+
+  for opened in ahead.later.opened_on {
+    if opened is some(turn) and first <= turn <= last {
+      frame.put(column_of(turn, first), 0, "{turn}♫", badge(palette.gold))
+    }
+  }
+}
+
+fn draw_lane(edit frame: Frame, ahead: Forecast, figure: Figure, first: Size, last: Size) {
+  (row, color) = (lane_row(figure), figure_color(figure))
+  coming_turn = ahead.now.turn() + 1
+  frame.put(1, row, " {figure_mark(figure)} ", badge(color))
+  for turn in first..=last {
+    column = column_of(turn, first)
+    is_past = turn < coming_turn
+    shade: Percent = if is_past { 12 } else if turn == coming_turn { 80 } else { 32 }
+    paper = palette.night.mix(palette.stone, shade)
+    frame.put(column, row, " ".repeat(turn_columns), ink(color, paper))
+
+    if ahead.step_on(turn, figure) is some(step) {
+      faded = if is_past { paper.mix(color, 55) } else { color }
+      draw_step(edit frame, column, row, step, faded, paper)
+    } else if turn == coming_turn * figure.period {
+      frame.put(column, row, "□", bold(color, paper))  // The player's next move will go here.
+    } else if turn % figure.period == 0 {
+      frame.put(column, row, "_", ink(palette.stone.mix(palette.faint, 50), paper))
+    }
+  }
+
+  out_of_sight = ahead.now.turn() - last / figure.period
+  if out_of_sight > 0 {
+    frame.put(column_of(last + 1, first), row, "+{out_of_sight}", ink(color))
+  }
+}
+
+fn draw_step(edit frame: Frame, column: Int, row: Int, step: Step, color: Rgb, paper: Rgb) {
+  frame.put(column, row, step.move.arrow, bold(color, paper))
+  if step.note is some(note) { frame.append(note.letter, bold(note_color(note), paper)) }
+  if step.was_absorbed() { frame.append("×", ink(palette.faint, paper)) }
+}
+
+fn draw_caption(edit frame: Frame, turn: Size, cue: Cue?) {
+  plain = ink(palette.faint)
+  frame.put(label_columns, 4, "", plain)
+  if cue is some(Cue { turn: due, note }) {
+    when = if due == turn + 1 { "with your next move" } else { "in exactly {due - turn} moves" }
+    frame.append("A door opens on turn {due} if you step onto ", ink(palette.gold))
+    frame.append(note.letter, bold(note_color(note)))
+    frame.append(" {when}.", ink(palette.gold))
+    return
+  }
+
+  frame.append("Your next move echoes on turn ", plain)
+  frame.append("{(turn + 1) * Figure.half.period}", ink(figure_color(:half)))
+  frame.append(", and again on turn ", plain)
+  frame.append("{(turn + 1) * Figure.quarter.period}", ink(figure_color(:quarter)))
+  frame.append(".", plain)
+}
