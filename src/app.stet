@@ -1,20 +1,28 @@
 // The state of a sitting, and what the player can do to it. It knows nothing about the screen.
+import ./composer
 import ./crossing { Crossing }
 import ./lessons { lessons }
 import ./puzzle { Puzzle }
 import ./room { Move }
 
-pub type RoomNumber = Int where 1 <= it <= lessons.size
+pub type RoomNumber = Int where it >= 1
 
 pub type App {
+  // This chooses the generated rooms, which follow the lessons.
+  pub readonly seed: Int,
   pub readonly number: RoomNumber,
   pub readonly puzzle: Puzzle,
   pub readonly crossing: Crossing,
 }
 
-pub fn App.new(number: RoomNumber) -> App {
-  chosen = lessons[number - 1]
-  App { number, puzzle: chosen, crossing: Crossing.new(chosen.room) }
+pub fn App.new(seed: Int, number: RoomNumber) -> App {
+  chosen = if number <= lessons.size {
+    lessons[number - 1]
+  } else {
+    composer.compose(seed, number - 1 - lessons.size)
+  }
+
+  App { seed, number, puzzle: chosen, crossing: Crossing.new(chosen.room) }
 }
 
 // Once the room is crossed, the walk is over.
@@ -27,9 +35,9 @@ pub fn App.undo(edit self) { @crossing.undo() }
 pub fn App.restart(edit self) { @crossing = Crossing.new(@puzzle.room) }
 
 pub fn App.next_room(edit self) {
-  if RoomNumber.of(@number + 1) is some(next) { self = App.new(next) }
+  if @number < Int.max_value() { self = App.new(@seed, @number + 1) }
 }
 
 pub fn App.previous_room(edit self) {
-  if @number > 1 { self = App.new(@number - 1) }
+  if @number > 1 { self = App.new(@seed, @number - 1) }
 }

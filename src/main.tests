@@ -36,3 +36,17 @@ test "it says so if there's no terminal" {
   Terminal.attached = false
   expect main() == 1 and Log.lines.any(line => line.contains("can't use the terminal"))
 }
+
+test "it starts where the options say, and says how to come back" {
+  run_as_written()
+  Env.arguments = ["--seed", "42", "--room", "6"]
+  Stdin.after(1s, "n")
+  Stdin.after(2s, "q")
+  expect main() == 0
+  expect Stdout.out.contains("Canon in") and Stdout.out.ends_with("--seed 42 --room 7\n")
+}
+
+test "there's no room 0" {
+  Env.arguments = ["--room", "0"]
+  expect main() == 2 and Terminal.mode is :normal
+}

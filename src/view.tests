@@ -8,7 +8,7 @@ fn render(edit session: ui.Session, edit game: App) -> Text {
 
 // Returns the state and the screen after these keys are typed in a room.
 fn type_in(number: RoomNumber, keys: Str, size: (Int, Int) = (80, 24)) -> (App, Text) {
-  var game = App.new(number), session = ui.Session.new(size)
+  var game = App.new(2027, number), session = ui.Session.new(size)
   session.send_keys(keys)
   screen = render(edit session, edit game)
   (game, screen)
@@ -49,6 +49,18 @@ test "crossing a room ends the walk, and Enter leads to the next" {
 test "n and p change rooms" {
   expect screen_after(1, "nnp").contains("Room 2  Rest")
   expect type_in(1, "p").0.number == 1
+  expect type_in(Int.max_value(), "n").0.number == Int.max_value()
+}
+
+test "generated rooms follow the lessons, and are the same on a second visit" {
+  expect screen_after(5, "n").contains("Room 6  Canon in")
+  expect screen_after(6, "ddnp") == screen_after(6, "")
+}
+
+test "the largest hall fits on the screen with the strip" {
+  screen = screen_after(19, "")
+  expect screen.contains("Fugue") and screen.contains("EXIT")
+  expect screen.lines()[strip_top - 1].contains("▀▀▀▀▀")
 }
 
 test "a small terminal asks for more room" {
