@@ -13,6 +13,8 @@ pub type App {
   pub readonly number: RoomNumber,
   pub readonly puzzle: Puzzle,
   pub readonly crossing: Crossing,
+  pub shows_hint: Bool = false,
+  pub shows_help: Bool = false,
 }
 
 pub fn App.new(seed: Int, number: RoomNumber) -> App {

@@ -4,7 +4,9 @@ import extra/tui { Frame, Key, Run }
 import ./app { App }
 import ./forecast { Forecast }
 import ./hall_view
+import ./help_view
 import ./palette { blank, bold, ink }
+import ./puzzle { Hint }
 import ./room { Move }
 import ./strip_view
 
@@ -30,13 +32,25 @@ const key_help = [
   ("u", "undo"),
   ("r", "restart"),
   ("n/p", "room"),
+  ("h", "hint"),
+  ("?", "help"),
   ("q", "quit"),
 ]
 
 // This runs again after every key or timer, so it changes the state only inside a handler.
 pub fn show(edit game: App) {
   ui.canvas((edit frame) => draw(edit frame, game))
+  if is_typed('q') { ui.quit() }
+  if is_typed('?') { game.shows_help = not game.shows_help }
 
+  if not game.shows_help {
+    handle_game_keys(edit game)
+  } else if ui.is_pressed(:escape) or ui.is_pressed(:enter) or is_typed(' ') {
+    game.shows_help = false
+  }
+}
+
+fn handle_game_keys(edit game: App) {
   for (key, letter, move) in move_keys {
     if ui.is_pressed(key) or is_typed(letter) { game.play(move) }
   }
@@ -45,7 +59,7 @@ pub fn show(edit game: App) {
   if is_typed('r') { game.restart() }
   if is_typed('n') or (game.crossing.is_won() and ui.is_pressed(:enter)) { game.next_room() }
   if is_typed('p') { game.previous_room() }
-  if is_typed('q') { ui.quit() }
+  if is_typed('h') { game.shows_hint = not game.shows_hint }
 }
 
 fn is_typed(letter: Char) -> Bool { ui.is_pressed(:char(letter)) }
@@ -58,6 +72,12 @@ fn draw(edit screen: Frame, game: App) {
   }
 
   var stage = blank(stage_columns, stage_rows)
+  if game.shows_help { help_view.draw(edit stage) } else { draw_game(edit stage, game) }
+  screen.put_frame(0, 0, blank(screen.columns, screen.rows))
+  screen.put_frame((screen.columns - stage_columns) / 2, (screen.rows - stage_rows) / 2, stage)
+}
+
+fn draw_game(edit stage: Frame, game: App) {
   draw_header(edit stage, game)
   ahead = Forecast.new(game.crossing)
   hall = hall_view.draw(ahead)
@@ -65,9 +85,6 @@ fn draw(edit screen: Frame, game: App) {
   stage.put_frame(0, strip_top, strip_view.draw(ahead, stage_columns))
   put_paragraph(edit stage, 1, message_top, stage_columns - 2, message(game))
   draw_key_help(edit stage)
-
-  screen.put_frame(0, 0, blank(screen.columns, screen.rows))
-  screen.put_frame((screen.columns - stage_columns) / 2, (screen.rows - stage_rows) / 2, stage)
 }
 
 fn put_paragraph(edit frame: Frame, left: Int, top: Int, columns: Size, text: Run) {
@@ -82,14 +99,24 @@ fn draw_header(edit stage: Frame, game: App) {
 }
 
 fn message(game: App) -> Run {
-  if not game.crossing.is_won() {
-    return Run { text: game.puzzle.advice, style: ink(palette.mist) }
+  if game.crossing.is_won() {
+    turns = game.crossing.turn()
+    outcome = "Crossed in {turns} turns, {verdict(turns - game.puzzle.par())}"
+    return Run { text: "{outcome} Press Enter for the next room.", style: bold(palette.mint) }
   }
 
-  turns = game.crossing.turn()
-  Run {
-    text: "Crossed in {turns} turns, {verdict(turns - game.puzzle.par())} Press Enter for the next room.",
-    style: bold(palette.mint),
+  if game.shows_hint and game.puzzle.hint(game.crossing.walk) is some(hint) {
+    return Run { text: "Hint: {hint_text(hint)} Press h to hide hints.", style: ink(palette.white) }
+  }
+
+  Run { text: game.puzzle.advice, style: ink(palette.mist) }
+}
+
+fn hint_text(hint: Hint) -> Text {
+  match hint {
+    :play(:rest) => "rest for a turn."
+    :play(move) => "go {move.name} {move.arrow}."
+    :undo(count) => "your walk may work, but to rejoin the one that this room was built around, undo {count.with_noun("move", "moves")}."
   }
 }
 

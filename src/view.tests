@@ -1,5 +1,6 @@
 // A Session runs the view with no terminal.
 import ./app { RoomNumber }
+import ./crossing { Crossing }
 import ./notation { read_walk }
 
 fn render(edit session: ui.Session, edit game: App) -> Text {
@@ -101,4 +102,41 @@ test "the hall shows where each echo is going" {
   lines = screen_after(1, "ddd").lines()
   expect lines.any(line => line.contains(" ½  •    ½"))
   expect lines.any(line => line.contains(" ¼      •    •    ¼"))
+}
+
+test "h shows and hides hints" {
+  expect screen_after(2, "h").contains("Hint: go right →.")
+  expect screen_after(2, "hddd").contains("Hint: rest for a turn.")
+  expect screen_after(2, "hdww").contains("undo 2 moves.")
+  expect not screen_after(2, "hh").contains("Hint") and not screen_after(2, "hn").contains("Hint")
+}
+
+test "following the hints crosses a room from wherever the player has wandered" {
+  var game = App.new(2027, each(1..=8))
+  for move in read_walk(each("", "→→↓←·↑↑→→→→→")) { game.play(move) }
+  while game.puzzle.hint(game.crossing.walk) is some(hint) {
+    match hint {
+      :play(move) => game.play(move)
+      :undo(count) => for _ in 0..count { game.undo() }
+    }
+  }
+
+  expect game.crossing.is_won()
+}
+
+test "the help covers the game, and nobody moves behind it" {
+  expect screen_after(1, "?").contains("Your Slower Selves")
+  expect walk_after("d?ddr") == [:right]
+  expect walk_after("?{each("?", "\r", " ")}s") == [:down]
+}
+
+test "any keys leave a game that its walk accounts for" (choices: List<u8>) {
+  var game = App.new(2027, 1), session = ui.Session.new((80, 24))
+  _ = render(edit session, edit game)
+  for choice in choices.first_items(40) {
+    events = session.active_events()
+    session.send_event(events[choice % events.size])
+    _ = render(edit session, edit game)
+    expect game.crossing == Crossing.after_walk(game.puzzle.room, game.crossing.walk)
+  }
 }
