@@ -3,6 +3,7 @@ import ./composer
 import ./crossing { Crossing }
 import ./lessons { lessons }
 import ./puzzle { Puzzle }
+import ./ripples { Radius }
 import ./room { Move }
 
 pub type RoomNumber = Int where it >= 1
@@ -13,6 +14,8 @@ pub type App {
   pub readonly number: RoomNumber,
   pub readonly puzzle: Puzzle,
   pub readonly crossing: Crossing,
+  // How far the latest turn's ripples have spread. It's none once they've died away.
+  pub readonly ripple_radius: Radius? = none,
   pub shows_hint: Bool = false,
   pub shows_help: Bool = false,
 }
@@ -29,10 +32,19 @@ pub fn App.new(seed: Int, number: RoomNumber) -> App {
 
 // Once the room is crossed, the walk is over.
 pub fn App.play(edit self, move: Move) {
-  if not @crossing.is_won() { @crossing.advance(move) }
+  if @crossing.is_won() { return }
+  @crossing.advance(move)
+  @ripple_radius = 1
 }
 
-pub fn App.undo(edit self) { @crossing.undo() }
+pub fn App.spread_ripples(edit self) {
+  if @ripple_radius is some(radius) { @ripple_radius = Radius.of(radius + 1) }
+}
+
+pub fn App.undo(edit self) {
+  @crossing.undo()
+  @ripple_radius = none
+}
 
 pub fn App.restart(edit self) { @crossing = Crossing.new(@puzzle.room) }
 

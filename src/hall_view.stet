@@ -3,25 +3,26 @@ import extra/tui { Frame, Style }
 import ./crossing { Crossing }
 import ./forecast { Forecast }
 import ./palette { Rgb, badge, bold, figure_color, figure_mark, ink, note_color }
+import ./ripples { Ripple }
 import ./room { Figure, Note, Room, Spot }
 
 const tile_columns = 5
 const tile_rows = 2
 const side_wall_columns = 2
 
-pub fn draw(ahead: Forecast) -> Frame {
+pub fn draw(ahead: Forecast, rings: [Ripple]) -> Frame {
   now = ahead.now
   hall = now.room
   columns = hall.width() * tile_columns + 2 * side_wall_columns
   var frame = Frame.new((columns, hall.height() * tile_rows + 2))
   draw_outer_wall(edit frame, hall)
   for spot in hall.spots() {
-    draw_tile(edit frame, now, spot)
+    draw_tile(edit frame, now, spot, tile_color(now, spot, rings))
     draw_figures(edit frame, now, spot)
   }
 
-  draw_trail(edit frame, ahead, :half, 0)
-  draw_trail(edit frame, ahead, :quarter, tile_columns - 1)
+  draw_trail(edit frame, ahead, :half, 0, rings)
+  draw_trail(edit frame, ahead, :quarter, tile_columns - 1, rings)
   frame
 }
 
@@ -65,8 +66,7 @@ fn draw_opening(edit frame: Frame, hall: Room, spot: Spot, color: Rgb) {
   }
 }
 
-fn draw_tile(edit frame: Frame, now: Crossing, spot: Spot) {
-  paper = tile_color(now, spot)
+fn draw_tile(edit frame: Frame, now: Crossing, spot: Spot, paper: Rgb) {
   if now.room.doors.find_where(door => door.spot == spot) is some(door) {
     return draw_door(edit frame, now, door, paper)
   }
@@ -76,17 +76,18 @@ fn draw_tile(edit frame: Frame, now: Crossing, spot: Spot) {
     :floor => fill(edit frame, spot, "  ·  ", "     ", ink(palette.stone, paper))
     :exit => fill(edit frame, spot, " EXIT", " »»» ", bold(palette.mint, paper))
     :chime(note) if is_ringing(now, spot) =>
-      fill(edit frame, spot, "♪ {note.letter} ♪", "     ", bold(palette.white, paper))
+      fill(edit frame, spot, "♪ {note.letter} ♪", "     ", bold(palette.night, paper))
     :chime(note) if is_wanted(now, note) =>
       fill(edit frame, spot, " ({note.letter}) ", "     ", bold(note_color(note), paper))
     :chime(note) => fill(edit frame, spot, "  {note.letter}  ", "     ", ink(palette.faint, paper))
   }
 }
 
-fn tile_color(now: Crossing, spot: Spot) -> Rgb {
-  floor = palette.night.mix(palette.stone, if (spot.x + spot.y) % 2 == 0 { 16 } else { 28 })
+fn tile_color(now: Crossing, spot: Spot, rings: [Ripple]) -> Rgb {
+  checker = palette.night.mix(palette.stone, if (spot.x + spot.y) % 2 == 0 { 16 } else { 28 })
+  floor = ripples.tint(checker, spot, rings)
   match now.room.tile(spot) {
-    :chime(note) if is_ringing(now, spot) => floor.mix(note_color(note), 70)
+    :chime(note) if is_ringing(now, spot) => floor.mix(note_color(note), 85)
     :chime(note) if is_wanted(now, note) => floor.mix(note_color(note), 24)
     :exit => floor.mix(palette.mint, 16)
     :chime(_) | :floor | :wall => floor
@@ -133,11 +134,11 @@ fn draw_figures(edit frame: Frame, now: Crossing, spot: Spot) {
 
 // Dots the tiles that an echo has yet to visit, and marks the one where it will run out of moves.
 // That's where the player's next move will find it.
-fn draw_trail(edit frame: Frame, ahead: Forecast, echo: Figure, column: Int) {
+fn draw_trail(edit frame: Frame, ahead: Forecast, echo: Figure, column: Int, rings: [Ripple]) {
   pending = ahead.pending(echo)
   for at, step in pending {
     mark = if at == pending.size - 1 { figure_mark(echo) } else { "•" }
-    style = ink(figure_color(echo), tile_color(ahead.now, step.to))
+    style = ink(figure_color(echo), tile_color(ahead.now, step.to, rings))
     put(edit frame, step.to, column, 1, mark, style)
   }
 }

@@ -7,6 +7,7 @@ import ./hall_view
 import ./help_view
 import ./palette { blank, bold, ink }
 import ./puzzle { Hint }
+import ./ripples
 import ./room { Move }
 import ./strip_view
 
@@ -40,6 +41,10 @@ const key_help = [
 // This runs again after every key or timer, so it changes the state only inside a handler.
 pub fn show(edit game: App) {
   ui.canvas((edit frame) => draw(edit frame, game))
+  if game.ripple_radius is not none and ui.every("ripples", ripples.frame_time) {
+    game.spread_ripples()
+  }
+
   if is_typed('q') { ui.quit() }
   if is_typed('?') { game.shows_help = not game.shows_help }
 
@@ -80,7 +85,8 @@ fn draw(edit screen: Frame, game: App) {
 fn draw_game(edit stage: Frame, game: App) {
   draw_header(edit stage, game)
   ahead = Forecast.new(game.crossing)
-  hall = hall_view.draw(ahead)
+  rings = game.ripple_radius.map(radius => ripples.after_turn(game.crossing, radius)) else []
+  hall = hall_view.draw(ahead, rings)
   stage.put_frame((stage_columns - hall.columns) / 2, hall_top + (hall_rows - hall.rows) / 2, hall)
   stage.put_frame(0, strip_top, strip_view.draw(ahead, stage_columns))
   put_paragraph(edit stage, 1, message_top, stage_columns - 2, message(game))

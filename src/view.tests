@@ -140,3 +140,18 @@ test "any keys leave a game that its walk accounts for" (choices: List<u8>) {
     expect game.crossing == Crossing.after_walk(game.puzzle.room, game.crossing.walk)
   }
 }
+
+test "a chord ripples out and dies away, and then no timer is left running" {
+  var game = App.new(2027, 1), session = ui.Session.new((80, 24))
+  session.send_keys("dddd")
+  var frames = List<List<List<Run>>>()
+  for _ in 0..10 {
+    frames.push(
+      session.render((edit provider) => with ui.View = edit provider { show(edit game) }).runs()
+    )
+    session.advance(ripples.frame_time)
+  }
+
+  expect frames[0] != frames[1] and frames[8] == frames[9]
+  expect session.next_timeout() is none and game.crossing.turn() == 4
+}
