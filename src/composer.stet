@@ -76,8 +76,15 @@ fn form_at(index: Int) -> Form {
 }
 
 fn advice(chosen: Form) -> Text {
-  turns = chosen.passages.map(passage => "{passage.turn}").join(", then ")
-  "This room was built around a walk that opens a door on turn {turns}. Can you find one as short?"
+  var turns = chosen.passages.map(passage => "{passage.turn}")
+  last = turns.pop() else panic("a form has no doors")
+  timing = if turns.is_empty() {
+    "the door on turn {last}"
+  } else {
+    "the doors on turns {turns.join(", ")} and {last}"
+  }
+
+  "To make par, try to open {timing}."
 }
 
 // Makes one attempt at a room, and returns it as its walk leaves it. Most attempts don't work out.

@@ -35,3 +35,8 @@ test "holding one key down doesn't cross a room" {
     }
   }
 }
+
+test "the advice names the turns" {
+  expect advice(form_at(0)) == "To make par, try to open the door on turn 12."
+  expect advice(form_at(13)) == "To make par, try to open the doors on turns 8, 20 and 28."
+}

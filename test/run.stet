@@ -1,6 +1,6 @@
 // Types into the built program, PROGRAM, on a terminal of its own, and checks what it draws.
 //
-// Keep this to starting, a key or two and quitting. Test whole screens with a ui.Session.
+// Whole screens are tested with a ui.Session. This covers speed, and the real terminal.
 import exec
 import net
 import settings
@@ -31,6 +31,17 @@ fn main() {
   wait_for(terminal, edit screen, "turn 0")
   terminal.add("ddddsdddd".bytes)
   wait_for(terminal, edit screen, "Crossed in 9 turns")
+
+  // Visit the hardest kind of room, and take a walk there that's far longer than anyone needs.
+  terminal.add("n".repeat(17).bytes)
+  wait_for(terminal, edit screen, "Room 18  Fugue")
+  for batch in 1..=10 {
+    terminal.add("ws".repeat(100).bytes)
+    wait_for(terminal, edit screen, "turn {batch * 200} · par")
+  }
+
+  terminal.add("u".bytes)
+  wait_for(terminal, edit screen, "turn 1999 · par")
   terminal.add("q".bytes)
 
   // Read to the end, since it can't end while the terminal's buffer is full.
