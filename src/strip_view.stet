@@ -71,7 +71,9 @@ fn draw_lane(edit frame: Frame, ahead: Forecast, figure: Figure, first: Size, la
 
   out_of_sight = ahead.now.turn() - last / figure.period
   if out_of_sight > 0 {
-    frame.put(column_of(last + 1, first), row, "+{out_of_sight}", ink(color))
+    // Five columns are left.
+    count = if out_of_sight < 10_000 { "+{out_of_sight}" } else { "+many" }
+    frame.put(column_of(last + 1, first), row, count, ink(color))
   }
 }
 

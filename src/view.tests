@@ -155,3 +155,10 @@ test "a chord ripples out and dies away, and then no timer is left running" {
   expect frames[0] != frames[1] and frames[8] == frames[9]
   expect session.next_timeout() is none and game.crossing.turn() == 4
 }
+
+test "a count of steps that's too wide isn't cut short" {
+  var game = App.new(2027, 1), session = ui.Session.new((80, 24))
+  for _ in 0..14_000 { game.play(:rest) }
+  lines = render(edit session, edit game).lines()
+  expect lines[strip_top + 2].ends_with("+6986") and lines[strip_top + 3].ends_with("+many")
+}
