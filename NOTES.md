@@ -19,3 +19,9 @@
 - A door opens at the end of its turn, so it still absorbs a move that's made on that turn.
 - Figures pass through each other, and may share a tile.
 - A room is crossed when the player reaches the exit. The echoes needn't.
+- There's no limit on turns. Par is the length of the walk that the room was built around, and can sometimes be beaten.
+- Hints lead along that walk, or back to it, even if the player's own walk could still work.
+- The strip and the trails show what happens if the player opens no more doors. A door that she opens may let through a step that was shown as absorbed.
+- The strip cues a chord that lacks only her note, if she could reach it in time with every other door open.
+- Generated rooms get harder from room 6 to room 19, and then the harder kinds repeat with new halls. They include dim chimes that no door needs.
+- Changing rooms discards the walk.
