@@ -84,6 +84,17 @@ pub fn Crossing.advance(edit self, move: Move) {
     is_fair_step(old self, (old self).spot(figure), @spot(figure))
   }
 
+  // The step on record for this turn is what happened, and no other turn's has changed.
+  claim every figure: Figure {
+    is_true_report(old self, move, figure, @step_on(@walk.size, figure))
+  }
+
+  claim every turn: Size {
+    every figure: Figure {
+      turn == @walk.size or @step_on(turn, figure) == (old self).step_on(turn, figure)
+    }
+  }
+
   // What has already happened stays on record, which is what lets it be undone.
   claim every figure in 0..3 {
     @parts[figure][..(old @parts)[figure].size] == (old @parts)[figure]
@@ -132,6 +143,7 @@ fn made_and_undone(take crossing: Crossing, move: Move) -> Crossing {
 // What the figure will do on the coming turn, if the player makes `move`.
 fn Crossing.next_step(self, figure: Figure, move: Move) -> Step? {
   claim (result?.to else @spot(figure)) == landing(self, move, figure)
+  claim is_true_report(self, move, figure, result)
 
   if (@turn() + 1) % figure.period != 0 { return none }
 
@@ -143,20 +155,45 @@ fn Crossing.next_step(self, figure: Figure, move: Move) -> Step? {
   Step { move: due, from, to, note: if @room.tile(to) is :chime(note) { note } else { none } }
 }
 
-// Where the spec puts a figure once the player has made `move`.
-spec fn landing(before: Crossing, move: Move, figure: Figure) -> Spot {
-  walk = before.walk + [move]
-  pace = match figure {
+// The spec's speeds, which are stated apart from the `period` that the code uses.
+pub spec fn pace(figure: Figure) -> Int {
+  match figure {
     :lead => 1
     :half => 2
     :quarter => 4
   }
+}
 
+// The move that the spec gives a figure once the player has made `move`, if it's that figure's
+// turn.
+spec fn due_move(before: Crossing, move: Move, figure: Figure) -> Move? {
+  walk = before.walk + [move]
+  if walk.size % pace(figure) != 0 { none } else { walk[walk.size / pace(figure) - 1] }
+}
+
+// Where the spec puts a figure once the player has made `move`.
+spec fn landing(before: Crossing, move: Move, figure: Figure) -> Spot {
   from = before.spot(figure)
-  if walk.size % pace != 0 { return from }
-
-  to = from.after(walk[walk.size / pace - 1])
+  due = due_move(before, move, figure) else return from
+  to = from.after(due)
   if is_solid(before, to) { from } else { to }
+}
+
+// Whether `report` says just what the figure does once the player has made `move`.
+spec fn is_true_report(before: Crossing, move: Move, figure: Figure, report: Step?) -> Bool {
+  due = due_move(before, move, figure) else return report is none
+  (from, to) = (before.spot(figure), landing(before, move, figure))
+  report is some(step)
+    and step.move == due
+    and step.from == from
+    and step.to == to
+    and step.note == chime_between(before.room, from, to)
+    and step.was_absorbed() == (due is not :rest and is_solid(before, from.after(due)))
+}
+
+// A tile only chimes as a figure steps onto it.
+spec fn chime_between(hall: Room, from: Spot, to: Spot) -> Note? {
+  if to != from and hall.tile(to) is :chime(note) { note } else { none }
 }
 
 spec fn is_fair_step(before: Crossing, from: Spot, to: Spot) -> Bool {

@@ -28,7 +28,17 @@ pub table Move | dx: Int | dy: Int | arrow: Str {
 // A tile's column and row, counted from the top left.
 pub data Spot { x: Int, y: Int }
 
-pub fn Spot.after(self, move: Move) -> Spot { Spot { x: @x + move.dx, y: @y + move.dy } }
+pub fn Spot.after(self, move: Move) -> Spot {
+  claim match move {
+    :up => result.x == @x and result.y == @y - 1
+    :down => result.x == @x and result.y == @y + 1
+    :left => result.x == @x - 1 and result.y == @y
+    :right => result.x == @x + 1 and result.y == @y
+    :rest => result == self
+  }
+
+  Spot { x: @x + move.dx, y: @y + move.dy }
+}
 
 pub type Tile = floor | wall | chime(Note) | exit
 
@@ -53,6 +63,12 @@ pub fn Room.doorway(self, figure: Figure) -> Spot { @doorways[Int(figure)] }
 
 // Everything outside the room is wall.
 pub fn Room.tile(self, spot: Spot) -> Tile {
+  claim if 0 <= spot.y < @rows.size and 0 <= spot.x < @rows[spot.y].size {
+    result == @rows[spot.y][spot.x]
+  } else {
+    result is :wall
+  }
+
   row = @rows.get(spot.y) else return :wall
   row.get(spot.x) else :wall
 }
