@@ -23,11 +23,65 @@ pub type Crossing {
   claim @opened_on.size == @room.doors.size
   claim every opened in @opened_on { (opened else 0) <= @walk.size }
 
+  // Every step on record obeyed the walls, and the doors as they were on its turn.
+  claim obeys_room(@room, @opened_on, :lead, @parts[Int(Figure.lead)])
+  claim obeys_room(@room, @opened_on, :half, @parts[Int(Figure.half)])
+  claim obeys_room(@room, @opened_on, :quarter, @parts[Int(Figure.quarter)])
+
+  // Each door opened on the first turn on which all its notes sounded, if there has been one.
+  claim every door, opened in @opened_on {
+    if opened is some(turn) { rings(@parts, turn, @room.doors[door].chord) }
+  }
+
+  claim every door, opened in @opened_on {
+    every turn in 1..=@walk.size {
+      if rings(@parts, turn, @room.doors[door].chord) { opened is some(first) and first <= turn }
+    }
+  }
+
 spec fn performs(part: [Step], walk: [Move], count: Int) -> Bool {
   part.size == count and count <= walk.size and every i in 0..count { part[i].move == walk[i] }
 }
 
+// Whether the steps lead on from the figure's doorway, each as the room allowed on its turn.
+spec fn obeys_room(hall: Room, opened_on: [Size?], figure: Figure, steps: [Step]) -> Bool {
+  every at, step in steps {
+    step.from == (if at == 0 { hall.doorway(figure) } else { steps[at - 1].to })
+      and is_lawful(hall, opened_on, (at + 1) * pace(figure), step)
+  }
+}
+
+spec fn is_lawful(hall: Room, opened_on: [Size?], turn: Int, step: Step) -> Bool {
+  target = step.from.after(step.move)
+  is_absorbed = hall.tile(target) is :wall or any door in 0..hall.doors.size {
+    hall.doors[door].spot == target and not opened_before(opened_on, door, turn)
+  }
+
+  step.to == (if is_absorbed { step.from } else { target })
+    and step.note == chime_between(hall, step.from, step.to)
+}
+
+// Whether the door was already open as that turn began.
+pub spec fn opened_before(opened_on: [Size?], door: Int, turn: Int) -> Bool {
+  0 <= door < opened_on.size and opened_on[door] is some(opened) and opened < turn
+}
+
+// Whether all of the chord's notes sounded on that turn.
+spec fn rings(parts: [List<Step>; 3], turn: Int, chord: [Note]) -> Bool {
+  every note in chord {
+    note_of(parts[0], turn) == note
+      or (turn % 2 == 0 and note_of(parts[1], turn / 2) == note)
+      or (turn % 4 == 0 and note_of(parts[2], turn / 4) == note)
+  }
+}
+
+// The note that a step sounded, counting the steps from 1.
+spec fn note_of(steps: [Step], number: Int) -> Note? {
+  if 1 <= number <= steps.size { steps[number - 1].note } else { none }
+}
+
 pub fn Crossing.new(take hall: Room) -> Crossing {
+  claim result.room == old hall
   claim result.walk.is_empty() and result.opened_on.all(turn => turn is none)
 
   opened_on = List<Size?>.filled(hall.doors.size, none)
@@ -35,6 +89,8 @@ pub fn Crossing.new(take hall: Room) -> Crossing {
 }
 
 pub fn Crossing.after_walk(take hall: Room, walk: [Move]) -> Crossing {
+  claim result.room == old hall and result.walk == walk
+
   var crossing = Crossing.new(hall)
   for move in walk { crossing.advance(move) }
   crossing
@@ -118,6 +174,8 @@ pub fn Crossing.advance(edit self, move: Move) {
 
 // Takes back the latest turn, if there is one.
 pub fn Crossing.undo(edit self) {
+  claim @room == old @room and @walk == (old @walk)[..max((old @walk).size - 1, 0)]
+
   turn = @turn()
   if turn == 0 { return }
 
