@@ -1,7 +1,7 @@
 // The state of a sitting, and what the player can do to it. It knows nothing about the screen.
 import ./composer
 import ./crossing { Crossing }
-import ./lessons { lessons }
+import ./lessons
 import ./puzzle { Puzzle }
 import ./ripples { Radius }
 import ./room { Move }
@@ -21,10 +21,10 @@ pub type App {
 }
 
 pub fn App.new(seed: Int, number: RoomNumber) -> App {
-  chosen = if number <= lessons.size {
-    lessons[number - 1]
+  chosen = if number <= lessons.count {
+    lessons.all()[number - 1]
   } else {
-    composer.compose(seed, number - 1 - lessons.size)
+    composer.compose(seed, number - 1 - lessons.count)
   }
 
   App { seed, number, puzzle: chosen, crossing: Crossing.new(chosen.room) }

@@ -66,7 +66,7 @@ pub fn compose(seed: Int, index: Int) -> Puzzle {
   best = drafts.max_by(each => interest(each, chosen)) else panic("there are no drafts")
   hall = with_ornaments(edit rng, best.room)
   Puzzle.checked("{chosen.name} in {key.title}", advice(chosen), hall, best.walk)
-    else panic("a room wasn't crossed by the walk that it was derived from")
+    else panic("a room wasn't crossed by its own walk, or has a way around a door")
 }
 
 // The forms get harder, and then all but the first two keep coming round.

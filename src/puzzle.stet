@@ -1,6 +1,6 @@
-// A room that is known to have a way across.
+// A room that is known to have a way across, and no way around any of its doors.
 import ./crossing { Crossing }
-import ./room { Move, Room }
+import ./room { Door, Move, Room, Spot, has_neighbors }
 
 pub type Puzzle {
   pub readonly title: Text,
@@ -9,10 +9,12 @@ pub type Puzzle {
   pub readonly walk: List<Move>,
 }
   claim crosses(@room, @walk)
+  claim every door in @room.doors { bars_the_exit(@room, door) }
 
-// Returns none unless the walk crosses the room.
+// Returns none unless the walk crosses the room, and there's no way around any door.
 pub fn Puzzle.checked(title: Str, advice: Str, take hall: Room, take walk: List<Move>) -> Puzzle? {
   if not crosses(hall, walk) { return none }
+  if not hall.doors.all(door => bars_the_exit(hall, door)) { return none }
   Puzzle { title, advice, room: hall, walk }
 }
 
@@ -42,4 +44,39 @@ fn crosses(hall: Room, walk: [Move]) -> Bool {
   }
 
   attempt.is_won() and attempt.opened_on.all(turn => turn is not none)
+}
+
+// Whether this door keeps the player from every exit, even if all the others are open.
+fn bars_the_exit(hall: Room, door: Door) -> Bool {
+  hall.distances(hall.doorway(:lead), [door.spot]).all((spot, _) => hall.tile(spot) is not :exit)
+}
+
+// However the player walks, she can't cross a puzzle's room while any of its doors is shut.
+pub proof fn every_door_is_needed(given: Puzzle, attempt: Crossing, door: Size) {
+  require attempt.room == given.room and door < given.room.doors.size
+  claim if attempt.is_won() { attempt.is_open(door) }
+
+  if not attempt.is_open(door) {
+    near_side = given.room.distances(given.room.doorway(:lead), [given.room.doors[door].spot])
+    stays_on_near_side(attempt, door, near_side, attempt.turn())
+  }
+}
+
+// While a door is shut, the player's first `count` steps keep her in an area that it closes off.
+proof fn stays_on_near_side(attempt: Crossing, door: Size, area: Map<Spot, Int>, count: Size) {
+  require door < attempt.room.doors.size and not attempt.is_open(door) and count <= attempt.turn()
+  require area.has(attempt.room.doorway(:lead))
+  require every spot, _ in area {
+    has_neighbors(attempt.room, [attempt.room.doors[door].spot], area, spot)
+  }
+
+  claim count == 0 or area.has(attempt.part(:lead)[count - 1].to)
+
+  if count > 0 {
+    stays_on_near_side(attempt, door, area, count - 1)
+    step = attempt.part(:lead)[count - 1]
+    prove area.has(step.from)
+    prove has_neighbors(attempt.room, [attempt.room.doors[door].spot], area, step.from)
+    prove area.has(step.to) by { cases step.move }
+  }
 }

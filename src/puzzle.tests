@@ -12,6 +12,22 @@ test "a puzzle needs a walk that opens the doors and ends at the exit" {
   expect not is_accepted(["@.>1", "hqC#"], "→→")
 }
 
+test "a puzzle can't have a way around a door, even one that its walk doesn't take" {
+  expect is_accepted(["@C1>", "hq#."], "→→→")
+  expect not is_accepted(["@C1>", "hq.."], "→→→")
+  expect not is_accepted(["@C1>", "h>#q"], "→→→")  // There's a second exit, before the door.
+}
+
+test "each of several doors has to be in the way" {
+  (lower_row, is_sound) = each(("hq#.#.", true), ("hq..#.", false), ("hq#...", false))
+  hall = read_room(["@C1E2>", lower_row], ["C", "E"])
+  expect (Puzzle.checked("", "", hall, read_walk("→→→→→")) is not none) == is_sound
+}
+
+test "a walk can't reach the exit early, and then come back to it" {
+  expect not is_accepted(["@C1>", "hq##"], "→→→←→")
+}
+
 test "a hint gives the next move, or the number to take back" {
   sample = Puzzle.checked("", "", read_room(["@C1>", "hq##"], ["C"]), read_walk("→·→→"))
     else panic("it's crossed")

@@ -90,10 +90,30 @@ pub const directions: List<Move> = [:up, :down, :left, :right]
 // The fewest steps to each spot that can be reached, nearest first. Every door counts as open,
 // except those on the spots in `shut`.
 pub fn Room.distances(self, from: Spot, shut: [Spot] = []) -> Map<Spot, Int> {
+  // Nothing that can be reached is left out.
+  claim result.has(from)
+  claim every spot, _ in result { has_neighbors(self, shut, result, spot) }
+
   var distances = Map.of_pairs([(from, 0)]), waiting = Deque<(Spot, Int)>()
   waiting.push_back((from, 0))
   while waiting.pop_front() is some((spot, distance)) {
-    for move in directions {
+    invariant distances.has(from)
+    invariant every seen, _ in distances {
+      has_neighbors(self, shut, distances, seen) or waiting.items().any(each => each.0 == seen)
+    }
+
+    for at, move in directions {
+      invariant distances.has(from)
+      invariant every seen, _ in distances {
+        seen == spot
+          or has_neighbors(self, shut, distances, seen)
+          or waiting.items().any(each => each.0 == seen)
+      }
+
+      invariant every tried in directions[..at] {
+        has_or_cant_enter(self, shut, distances, spot.after(tried))
+      }
+
       next = spot.after(move)
       if @tile(next) is :wall or shut.has(next) or distances.has(next) { continue }
       distances[next] = distance + 1
@@ -102,4 +122,12 @@ pub fn Room.distances(self, from: Spot, shut: [Spot] = []) -> Map<Spot, Int> {
   }
 
   distances
+}
+
+pub spec fn has_neighbors(hall: Room, shut: [Spot], found: Map<Spot, Int>, spot: Spot) -> Bool {
+  every move in directions { has_or_cant_enter(hall, shut, found, spot.after(move)) }
+}
+
+spec fn has_or_cant_enter(hall: Room, shut: [Spot], found: Map<Spot, Int>, spot: Spot) -> Bool {
+  found.has(spot) or hall.tile(spot) is :wall or shut.has(spot)
 }
