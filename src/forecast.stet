@@ -1,5 +1,7 @@
 // Looks ahead at what the echoes are going to do with the moves that they still owe.
-import ./crossing { Crossing, Step }
+part proofs/forecast
+
+import ./crossing { Crossing, Step, opened_before, pace }
 import ./room { Door, Figure, Note }
 
 // The forecast comes from playing the real rules with the player at rest. The only thing that she
@@ -9,11 +11,15 @@ pub type Forecast {
   // The same crossing, once the slowest echo has performed every move that's been made so far.
   pub readonly later: Crossing,
 }
+  claim @later.room == @now.room and @later.walk.size == 4 * @now.walk.size
+  claim every at, move in @later.walk { move == (@now.walk.get(at) else :rest) }
 
 // A chord that the player can complete, by stepping onto `note` on that turn.
 pub data Cue { turn: Size, note: Note }
 
 pub fn Forecast.new(now: Crossing) -> Forecast {
+  claim result.now == now
+
   var later = copy now
   for _ in now.turn()..now.turn() * Figure.quarter.period { later.advance(:rest) }
   Forecast { now, later }
@@ -21,11 +27,20 @@ pub fn Forecast.new(now: Crossing) -> Forecast {
 
 // The steps that the figure has yet to take, soonest first.
 pub fn Forecast.pending(self, figure: Figure) -> [Step] {
+  claim result.size == @now.turn() - @now.turn() / pace(figure)
+  claim every at, step in result {
+    @step_on((@now.turn() / pace(figure) + at + 1) * pace(figure), figure) == step
+  }
+
   @later.part(figure)[@now.part(figure).size..@now.turn()]
 }
 
 // The figure's step on a past or a coming turn. It's none if the player hasn't made that move yet.
 pub fn Forecast.step_on(self, turn: Size, figure: Figure) -> Step? {
+  // Every move that's been made is shown, on the turn on which the figure performs it.
+  claim result?.move
+    == if turn % pace(figure) == 0 { @now.walk.get(turn / pace(figure) - 1) } else { none }
+
   if turn > @now.turn() * figure.period { none } else { @later.step_on(turn, figure) }
 }
 
@@ -53,4 +68,45 @@ fn Forecast.can_reach(self, note: Note, door: Door, turns: Int) -> Bool {
     // To sound the tile that she's on, she has to step off it and back.
     @now.room.tile(spot) == :chime(note) and (if distance == 0 { 2 } else { distance }) <= turns
   })
+}
+
+// Whether `actual` is the same crossing as the one that was forecast, at that turn or a later one.
+spec fn Forecast.is_continued_by(self, actual: Crossing) -> Bool {
+  actual.room == @now.room and @now.walk.is_prefix_of(actual.walk)
+}
+
+// Whether each door that opened before `turn` did so when the forecast said that it would.
+spec fn Forecast.foresaw_doors(self, actual: Crossing, turn: Int) -> Bool {
+  every door, opened in actual.opened_on {
+    if opened_before(actual.opened_on, door, turn) { @later.opened_on.get(door) == some(opened) }
+  }
+}
+
+// Whatever the player does, the forecast comes true until a door opens that it didn't foresee.
+pub proof fn comes_true(ahead: Forecast, actual: Crossing, turn: Size) {
+  require ahead.is_continued_by(actual) and turn <= actual.turn()
+  require ahead.foresaw_doors(actual, turn)
+
+  // Each step that it shows is taken.
+  claim every figure: Figure {
+    if ahead.step_on(turn, figure) is some(step) { actual.step_on(turn, figure) == step }
+  }
+
+  // Each door that it expects does open.
+  claim every door, opened in ahead.later.opened_on {
+    if opened == turn { actual.opened_on[door] == turn }
+  }
+
+  // Any other door that opens needed a note from a move that the player had yet to make.
+  claim every door, opened in actual.opened_on {
+    if opened == turn and ahead.later.opened_on[door] != turn {
+      any figure: Figure {
+        turn > ahead.now.turn() * pace(figure)
+          and actual.step_on(turn, figure)?.note is some(note)
+          and actual.room.doors[door].chord.has(note)
+      }
+    }
+  }
+
+  agrees_through(ahead, actual, turn)
 }

@@ -1,0 +1,56 @@
+// The induction behind the claims in forecast.stet.
+part of forecast
+
+proof fn agrees_through(ahead: Forecast, actual: Crossing, turn: Size) {
+  require ahead.is_continued_by(actual) and turn <= actual.turn()
+  require ahead.foresaw_doors(actual, turn)
+
+  claim every figure: Figure { shares_steps(ahead, actual, figure, turn / pace(figure)) }
+  claim every door in 0..actual.opened_on.size {
+    if opened_before(ahead.later.opened_on, door, turn + 1) {
+      actual.opened_on[door] == ahead.later.opened_on[door]
+    }
+  }
+
+  if turn > 0 {
+    agrees_through(ahead, actual, turn - 1)
+    prove every door in 0..actual.opened_on.size {
+      opened_before(actual.opened_on, door, turn)
+        == opened_before(ahead.later.opened_on, door, turn)
+    }
+
+    next_step_agrees(ahead, actual, :lead, turn)
+    next_step_agrees(ahead, actual, :half, turn)
+    next_step_agrees(ahead, actual, :quarter, turn)
+    prove every door in 0..actual.opened_on.size {
+      if ahead.later.opened_on[door] == turn { actual.opened_on[door] == turn }
+    } by {
+      foreseen_door_opens(ahead, actual, door, turn)
+    }
+  }
+}
+
+spec fn shares_steps(ahead: Forecast, actual: Crossing, figure: Figure, count: Int) -> Bool {
+  every at in 0..min(count, ahead.now.turn()) {
+    actual.part(figure).get(at) == ahead.later.part(figure).get(at)
+  }
+}
+
+proof fn next_step_agrees(ahead: Forecast, actual: Crossing, figure: Figure, turn: Size) {
+  require ahead.is_continued_by(actual) and 1 <= turn <= actual.turn()
+  require every door in 0..actual.opened_on.size {
+    opened_before(actual.opened_on, door, turn) == opened_before(ahead.later.opened_on, door, turn)
+  }
+
+  require shares_steps(ahead, actual, figure, (turn - 1) / pace(figure))
+  claim shares_steps(ahead, actual, figure, turn / pace(figure)) by { cases figure }
+}
+
+proof fn foreseen_door_opens(ahead: Forecast, actual: Crossing, door: Size, turn: Size) {
+  require ahead.is_continued_by(actual)
+    and 1 <= turn <= actual.turn()
+    and door < actual.opened_on.size
+  require every figure: Figure { shares_steps(ahead, actual, figure, turn / pace(figure)) }
+  require ahead.later.opened_on[door] == turn
+  claim opened_before(actual.opened_on, door, turn + 1)
+}
