@@ -1,3 +1,4 @@
+import ./model { Performed }
 import ./notation { read_room, read_walk }
 
 fn walked(map: [Str], chords: [Str], arrows: Str) -> Crossing {
@@ -49,49 +50,24 @@ test "an echo at the exit doesn't cross the room" {
 const crowded_map = ["@CE1G", "GhC2E", "EGq3C"]
 const crowded_chords = ["CE", "G", "CEG"]
 
-// The spec's words, played on the map's own letters, with a queue of moves for each figure.
-type Model {
-  spots: List<(Int, Int)> = [(0, 0), (1, 1), (2, 2)],
-  queues: List<List<Move>> = [[], [], []],
-  shut: Text = "123",
-  turn: Int = 0,
-}
-
-fn Model.play(edit self, move: Move) {
-  @turn += 1
-  var sounded = ""
-  for figure, pace in [1, 2, 4] {
-    @queues[figure].push(move)
-    if @turn % pace != 0 { continue }
-
-    (x, y) = @spots[figure]
-    (to_x, to_y) = match @queues[figure].remove(0) {
-      :up => (x, y - 1)
-      :down => (x, y + 1)
-      :left => (x - 1, y)
-      :right => (x + 1, y)
-      :rest => continue
-    }
-
-    if 0 <= to_x < 5 and 0 <= to_y < 3 and not @shut.has(crowded_map[to_y][to_x]) {
-      @spots[figure] = (to_x, to_y)
-      sounded.push_char(Char(crowded_map[to_y][to_x]))
-    }
-  }
-
-  for index, chord in crowded_chords {
-    if chord.bytes.all(letter => sounded.has(letter)) { @shut = @shut.replace("{index + 1}", "") }
-  }
-}
-
 test "a crossing agrees with a plain model" (walk: List<Move>) {
-  var crossing = Crossing.new(read_room(crowded_map, crowded_chords)), model = Model {}
+  hall = read_room(crowded_map, crowded_chords)
+  scenes = model.play_out(hall, walk)
+  var crossing = Crossing.new(hall)
   for move in walk {
     crossing.advance(move)
-    model.play(move)
-    expect Figure.all.map(figure => crossing.spot(figure)).map(at => (at.x, at.y)) == model.spots
-    for door in 0..3 {
-      expect crossing.is_open(door) == not model.shut.contains("{door + 1}")
+    scene = scenes[crossing.turn()]
+    expect Figure.all.map(figure => crossing.spot(figure)) == scene.spots
+    for door in 0..3 { expect crossing.is_open(door) == scene.is_open[door] }
+  }
+
+  for turn, scene in scenes {
+    for figure in Figure.all {
+      on_record = crossing.step_on(turn, figure).map(step => {
+        Performed { move: step.move, note: step.note, was_absorbed: step.was_absorbed() }
+      })
+
+      expect on_record == scene.steps[Int(figure)]
     }
   }
 }

@@ -47,6 +47,10 @@ pub fn Forecast.step_on(self, turn: Size, figure: Figure) -> Step? {
 // Lists the cues up to `last_turn`, soonest first. It leaves out a note that's too far away to
 // reach in time.
 pub fn Forecast.cues(self, last_turn: Size) -> List<Cue> {
+  claim every cue in result {
+    @now.turn() < cue.turn <= last_turn and @completes_a_chord(cue)
+  }
+
   var cues = List<Cue>()
   for turn in @now.turn() + 1..=last_turn {
     sounded = Figure.all.filter_map(figure => @step_on(turn, figure)?.note)
@@ -68,6 +72,21 @@ fn Forecast.can_reach(self, note: Note, door: Door, turns: Int) -> Bool {
     // To sound the tile that she's on, she has to step off it and back.
     @now.room.tile(spot) == :chime(note) and (if distance == 0 { 2 } else { distance }) <= turns
   })
+}
+
+// Whether the cue's note is all that some door lacks on the cue's turn.
+spec fn Forecast.completes_a_chord(self, cue: Cue) -> Bool {
+  any door in 0..@now.room.doors.size { @lacks_only(door, cue.turn, cue.note) }
+}
+
+// Whether the door is expected to stay shut through that turn, for want of just this note.
+spec fn Forecast.lacks_only(self, door: Size, turn: Size, missing: Note) -> Bool {
+  door < @now.room.doors.size
+    and not opened_before(@later.opened_on, door, turn + 1)
+    and @now.room.doors[door].chord.has(missing)
+    and every note in @now.room.doors[door].chord {
+      note == missing or any figure: Figure { @step_on(turn, figure)?.note == note }
+    }
 }
 
 // Whether `actual` is the same crossing as the one that was forecast, at that turn or a later one.
@@ -109,4 +128,17 @@ pub proof fn comes_true(ahead: Forecast, actual: Crossing, turn: Size) {
   }
 
   agrees_through(ahead, actual, turn)
+}
+
+// If the player steps onto a cued note on the cued turn, then a door opens on that turn.
+pub proof fn a_cue_opens_a_door(ahead: Forecast, last_turn: Size, cue: Cue, actual: Crossing) {
+  require ahead.cues(last_turn).has(cue)
+  require ahead.is_continued_by(actual) and ahead.foresaw_doors(actual, cue.turn)
+  require actual.step_on(cue.turn, :lead)?.note == cue.note
+  claim actual.opened_on.has(cue.turn)
+
+  comes_true(ahead, actual, cue.turn)
+  prove every door in 0..actual.opened_on.size {
+    if ahead.lacks_only(door, cue.turn, cue.note) { actual.opened_on[door] == cue.turn }
+  }
 }

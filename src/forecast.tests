@@ -1,5 +1,7 @@
 import ./notation { read_room, read_walk }
-import ./room { Move }
+import ./model { Scene }
+import ./room { Move, Room, Spot }
+import ./samples { Sample }
 
 fn forecast_after(map: [Str], chords: [Str], arrows: Str) -> Forecast {
   Forecast.new(Crossing.after_walk(read_room(map, chords), read_walk(arrows)))
@@ -31,6 +33,76 @@ test "a cue names the note that's missing, while there's still time to reach it"
 
 test "a note behind the door itself isn't cued" {
   expect forecast_after(["@1C", "h##", "E#q"], ["CE"], "↓↑↓").cues(30).is_empty()
+}
+
+test "a door that opened on an earlier turn isn't cued again" {
+  map = ["@C.#.", "hE.1.", "q..#."]
+  ahead = forecast_after(map, ["CE"], "·→←→←")
+  expect ahead.now.opened_on == [4] and ahead.step_on(8, :half)?.note == :e
+  expect ahead.cues(30).is_empty()
+}
+
+test "nor is one that the echoes are going to open first" {
+  ahead = forecast_after(["@.C#.", "h.E1.", "qC.#."], ["CE"], "→→←")
+  expect ahead.now.opened_on == [none] and ahead.later.opened_on == [4]
+  expect ahead.step_on(12, :quarter)?.note == :c
+  expect ahead.cues(30).is_empty()
+}
+
+// Finds a walk of exactly `turns` moves whose last steps onto the note. It tries every move on
+// every turn, and takes no notice of any door but `shut`.
+fn way_to(hall: Room, from: Spot, shut: Spot, note: Note, turns: Int) -> List<Move>? {
+  var ways = Map.of_pairs([(from, List<Move>())])
+  for turn in 1..=turns {
+    var longer = copy ways
+    for _, edit way in longer { way.push(:rest) }
+    for spot, way in ways {
+      for move in Move.all {
+        to = model.neighbor(spot, move)
+        if move is :rest or to == shut or model.is_wall(hall, to) { continue }
+        if turn == turns and model.note_at(hall, to) == note { return way + [move] }
+        if not longer.has(to) { longer[to] = way + [move] }
+      }
+    }
+
+    ways = longer
+  }
+
+  none
+}
+
+// Checks that the cues are just those that NOTES.md asks for, and plays each of them out.
+// Returns how many opened a door.
+fn check_cues(sample: Sample) -> Int {
+  (hall, now, turns_ahead) = (sample.hall, sample.walk.size, 12)
+  scenes = model.play_out_and_rest(hall, sample.walk, turns_ahead)
+  var expected = List<Cue>(), opened = 0
+  for turn in now + 1..=now + turns_ahead {
+    for index, door in hall.doors {
+      if scenes[turn].is_open[index] { continue }
+      [note] = door.chord.filter(each => not scenes[turn].sounds(each)) else continue
+      way = way_to(hall, scenes[now].spots[0], door.spot, note, turn - now) else continue
+      expected.push(Cue { turn, note })
+
+      // Another door may stop her, or she may open one on the way. Nothing else can spoil it.
+      played = model.play_out(hall, sample.walk + way)
+      is_stopped = played[now + 1..].any(scene => scene.steps[0]?.was_absorbed == true)
+      if is_stopped or played[turn - 1].is_open != scenes[turn - 1].is_open { continue }
+      expect Crossing.after_walk(hall, sample.walk + way).opened_on[index] == turn
+      opened += 1
+    }
+  }
+
+  expect Forecast.new(Crossing.after_walk(hall, sample.walk)).cues(now + turns_ahead) == expected
+  opened
+}
+
+test "the cues along the lessons' walks are the right ones, and open doors when they're played" {
+  expect samples.lesson_walks().sum(sample => check_cues(sample)) >= 20
+}
+
+test "so are those in a crowded room" (seed: Int) {
+  for sample in samples.crowded_walks(seed) { _ = check_cues(sample) }
 }
 
 test "whatever the player does next, the forecast holds until she opens a door" (

@@ -1,0 +1,81 @@
+// A slow, plain version of the rules, for tests to compare against. It follows the spec's words,
+// with a queue of moves for each figure, and calls none of the code that it checks.
+import ./room { Move, Note, Room, Spot }
+
+// A move as a figure performed it.
+pub data Performed { move: Move, note: Note?, was_absorbed: Bool }
+
+// How things stand at the end of a turn. The figures are listed fastest first.
+pub data Scene {
+  spots: List<Spot>,
+  // It's none for a figure that sat the turn out.
+  steps: List<Performed?>,
+  is_open: List<Bool>,
+}
+
+pub const paces = [1, 2, 4]
+
+// Returns the scene after each turn, beginning with turn 0.
+pub fn play_out(hall: Room, walk: [Move]) -> List<Scene> {
+  var queues: List<List<Move>> = [[], [], []]
+  var scene = Scene {
+    spots: copy hall.doorways[..],
+    steps: [none, none, none],
+    is_open: List.filled(hall.doors.size, false),
+  }
+
+  var scenes: List<Scene> = [scene]
+  for at, move in walk {
+    for figure, pace in paces {
+      queues[figure].push(move)
+      scene.steps[figure] = none
+      if (at + 1) % pace == 0 { scene.perform(hall, figure, queues[figure].remove(0)) }
+    }
+
+    for index, door in hall.doors {
+      if door.chord.all(note => scene.sounds(note)) { scene.is_open[index] = true }
+    }
+
+    scenes.push(scene)
+  }
+
+  scenes
+}
+
+// The same, with the player resting after her walk, for as long as an echo could take to catch up
+// and for `extra` turns more.
+pub fn play_out_and_rest(hall: Room, walk: [Move], extra: Size) -> List<Scene> {
+  play_out(hall, walk + List<Move>.filled(3 * walk.size + extra, :rest))
+}
+
+pub fn Scene.sounds(self, note: Note) -> Bool { @steps.any(step => step?.note == note) }
+
+fn Scene.perform(edit self, hall: Room, figure: Size, move: Move) {
+  to = neighbor(@spots[figure], move)
+  is_shut = any index in 0..hall.doors.size { hall.doors[index].spot == to and not @is_open[index] }
+  if move is :rest or is_shut or is_wall(hall, to) {
+    @steps[figure] = Performed { move, note: none, was_absorbed: move is not :rest }
+  } else {
+    @spots[figure] = to
+    @steps[figure] = Performed { move, note: note_at(hall, to), was_absorbed: false }
+  }
+}
+
+pub fn neighbor(spot: Spot, move: Move) -> Spot {
+  match move {
+    :up => Spot { ..spot, y: spot.y - 1 }
+    :down => Spot { ..spot, y: spot.y + 1 }
+    :left => Spot { ..spot, x: spot.x - 1 }
+    :right => Spot { ..spot, x: spot.x + 1 }
+    :rest => spot
+  }
+}
+
+pub fn is_wall(hall: Room, spot: Spot) -> Bool {
+  is_inside = 0 <= spot.y < hall.rows.size and 0 <= spot.x < hall.rows[spot.y].size
+  not is_inside or hall.rows[spot.y][spot.x] is :wall
+}
+
+pub fn note_at(hall: Room, spot: Spot) -> Note? {
+  if hall.rows[spot.y][spot.x] is :chime(note) { note } else { none }
+}
