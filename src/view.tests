@@ -37,6 +37,14 @@ test "a door shows its notes until they ring together" {
   expect opened.contains("♪ C ♪") and opened.contains("♪ E ♪") and not opened.contains("╔")
 }
 
+test "each door shows its own notes, until that door opens" {
+  at_first = screen_after(5, "")
+  expect at_first.contains("╔F═A╗") and at_first.contains("╔GBD╗")
+  one_open = screen_after(5, "dsssdd")
+  expect not one_open.contains("╔F═A╗") and one_open.contains("╔GBD╗")
+  expect not screen_after(5, "dsssddwwsddddsdd").contains("╔")
+}
+
 test "figures that share a tile are all drawn" { expect screen_after(1, "sss ").contains("@½¼") }
 
 test "crossing a room ends the walk, and Enter leads to the next" {
