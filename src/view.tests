@@ -95,6 +95,14 @@ test "the strip puts each step under the turn on which it's performed" {
   ]
 }
 
+test "doing what the caption says opens a door on the turn that it names" {
+  // The caption above asks for C on turn 8, and these keys get there.
+  expect screen_after(4, "sdwdsdd").contains("if you step onto C with your next move.")
+  expect screen_after(4, "sdwdsdd").contains("╔CEG╗")
+  expect not screen_after(4, "sdwdsddw").contains("╔")
+  expect strip_after(4, "sdwdsddw")[0].contains(" 8♫")
+}
+
 test "the strip marks the turn on which a door opened" {
   expect strip_after(1, "dddd")[0].trim().starts_with("4♫")
 }

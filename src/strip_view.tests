@@ -1,0 +1,96 @@
+// These write out the strip from the model, and compare it with the one that's drawn.
+import ./crossing { Crossing }
+import ./model { Performed, Scene }
+import ./notation { read_room, read_walk }
+import ./room { Move }
+import ./samples { Sample }
+
+table arrow(move: Move) -> Str {
+  :up    => "↑"
+  :down  => "↓"
+  :left  => "←"
+  :right => "→"
+  :rest  => "·"
+}
+
+fn step_text(step: Performed) -> Text {
+  "{arrow(step.move)}{step.note?.letter else if step.was_absorbed { "×" } else { " " }}"
+}
+
+// The strip begins with the six latest turns, and has 35 in all.
+fn visible_turns(now: Size) -> List<Size> { List.filled_by(35, at => max(1, now - 5) + at) }
+
+fn expected_ruler(scenes: [Scene], now: Size) -> Text {
+  var ruler = ""
+  for at, turn in visible_turns(now) {
+    opens_a_door = scenes[turn].is_open != scenes[turn - 1].is_open
+    if opens_a_door or turn % 4 == 0 {
+      ruler = "{ruler.pad_end(5 + 2 * at)}{turn}{if opens_a_door { "♫" } else { "" }}"
+    }
+  }
+
+  ruler
+}
+
+fn expected_lane(scenes: [Scene], now: Size, figure: Size, cues: [Cue]) -> Text {
+  var lane = "  {["@", "½", "¼"][figure]}  "
+
+  // The figure's steps, counted from the start of the walk. The first `now` are the player's moves.
+  var count = 0
+  turns = visible_turns(now)
+  for turn in 1..=turns[turns.size - 1] {
+    step = scenes[turn].steps[figure]
+    if step is not none { count += 1 }
+    if not turns.has(turn) { continue }
+
+    lane.add(
+      if figure == 0 and cues.last_where(cue => cue.turn == turn) is some(cue) {
+        "?{cue.note.letter}"
+      } else if step is some(taken) {
+        if count <= now { step_text(taken) } else if count == now + 1 { "□ " } else { "_ " }
+      } else {
+        "  "
+      }
+    )
+  }
+
+  if count < now { "{lane}+{now - count}" } else { "{lane.trim_end()}" }
+}
+
+fn expected_caption(now: Size, cues: [Cue]) -> Text {
+  cue = cues.min_by(each => each.turn)
+    else return "Your next move echoes on turn {2 * now + 2}, and again on turn {4 * now + 4}."
+  moves = cue.turn - now
+  when = if moves == 1 { "with your next move" } else { "in exactly {moves} moves" }
+  "A door opens on turn {cue.turn} if you step onto {cue.note.letter} {when}."
+}
+
+fn check_strip(sample: Sample) {
+  now = sample.walk.size
+  scenes = model.play_out_and_rest(sample.hall, sample.walk, 35)
+  ahead = Forecast.new(Crossing.after_walk(sample.hall, sample.walk))
+
+  // Which cues there should be is tested in forecast.tests.
+  cues = ahead.cues(visible_turns(now)[34])
+  lines = draw(ahead, 80).text().split('\n').map(line => "{line.trim_end()}")
+  expect lines[0] == expected_ruler(scenes, now)
+  for figure in 0..3 {
+    expect lines[1 + figure] == expected_lane(scenes, now, figure, cues)
+  }
+
+  expect lines[4].trim() == if ahead.now.is_won() { "" } else { expected_caption(now, cues) }
+}
+
+test "the ruler, the lanes and the caption are right, all through the lessons" {
+  for sample in samples.lesson_walks() { check_strip(sample) }
+}
+
+test "and in a crowded room, where the echoes open doors by themselves" (seed: Int) {
+  for sample in samples.crowded_walks(seed) { check_strip(sample) }
+}
+
+test "the ruler marks a door that the echoes are going to open" {
+  crossing = Crossing.after_walk(read_room(["@####", "h.E1.", "qC###"], ["CE"]), read_walk("→→"))
+  expect not crossing.is_open(0)
+  expect draw(Forecast.new(crossing), 80).text().starts_with("           4♫      8")
+}
