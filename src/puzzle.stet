@@ -26,6 +26,15 @@ pub type Hint = play(Move) | undo(Size)
 // Leads the player along the puzzle's own walk, or back to where she left it.
 // Returns none if she has finished that walk.
 pub fn Puzzle.hint(self, so_far: [Move]) -> Hint? {
+  claim match result {
+    none => so_far == @walk
+    some(:play(move)) => (so_far + [move]).is_prefix_of(@walk)
+    // It takes back just enough moves.
+    some(:undo(count)) => 1 <= count <= so_far.size
+      and so_far[..so_far.size - count].is_prefix_of(@walk)
+      and not so_far[..so_far.size - count + 1].is_prefix_of(@walk)
+  }
+
   var shared_moves: Size = 0
   while shared_moves < so_far.size and @walk.get(shared_moves) == so_far[shared_moves] {
     shared_moves += 1

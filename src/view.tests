@@ -31,6 +31,13 @@ test "u and Backspace take back a move, and r takes back all of them" {
   expect walk_after("dsdr").is_empty() and walk_after("uu").is_empty()
 }
 
+test "undo puts the screen back, past both doors and from the exit" {
+  keys = "dsssddwwsddddsddwdd"
+  expect screen_after(5, keys).contains("Crossed in 19 turns")
+  count = each(1..=keys.size)
+  expect screen_after(5, keys + "u".repeat(count)) == screen_after(5, keys[..keys.size - count])
+}
+
 test "a door shows its notes until they ring together" {
   expect screen_after(1, "ddd").contains("╔C═E╗")
   opened = screen_after(1, "dddd")
