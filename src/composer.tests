@@ -18,6 +18,11 @@ test "every form gives rooms whose doors open on the turns that the advice names
   for index in 0..20 { check_room(2027, index) }
 }
 
+test "so does any seed" (seed: Int, index: u8) {
+  set_time_limit(120s)
+  check_room(seed, index % 20)
+}
+
 test "so do the largest and smallest seeds, and the furthest room" {
   check_room(each(Int.min_value(), -1, 0, Int.max_value()), Int.max_value())
 }
