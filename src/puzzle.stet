@@ -84,8 +84,7 @@ proof fn stays_on_near_side(attempt: Crossing, door: Size, area: Map<Spot, Int>,
   if count > 0 {
     stays_on_near_side(attempt, door, area, count - 1)
     step = attempt.part(:lead)[count - 1]
-    prove area.has(step.from)
     prove has_neighbors(attempt.room, [attempt.room.doors[door].spot], area, step.from)
-    prove area.has(step.to) by { cases step.move }
+    prove area.has(step.to)
   }
 }

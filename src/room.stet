@@ -97,13 +97,11 @@ pub fn Room.distances(self, from: Spot, shut: [Spot] = []) -> Map<Spot, Int> {
   var distances = Map.of_pairs([(from, 0)]), waiting = Deque<(Spot, Int)>()
   waiting.push_back((from, 0))
   while waiting.pop_front() is some((spot, distance)) {
-    invariant distances.has(from)
     invariant every seen, _ in distances {
       has_neighbors(self, shut, distances, seen) or waiting.items().any(each => each.0 == seen)
     }
 
     for at, move in directions {
-      invariant distances.has(from)
       invariant every seen, _ in distances {
         seen == spot
           or has_neighbors(self, shut, distances, seen)

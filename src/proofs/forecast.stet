@@ -19,9 +19,12 @@ proof fn agrees_through(ahead: Forecast, actual: Crossing, turn: Size) {
         == opened_before(ahead.later.opened_on, door, turn)
     }
 
+    // With the same doors open, each figure takes the same step in both.
     next_step_agrees(ahead, actual, :lead, turn)
     next_step_agrees(ahead, actual, :half, turn)
     next_step_agrees(ahead, actual, :quarter, turn)
+
+    // So the same notes sound, and a door that was expected on this turn opens.
     prove every door in 0..actual.opened_on.size {
       if ahead.later.opened_on[door] == turn { actual.opened_on[door] == turn }
     } by {
@@ -30,6 +33,7 @@ proof fn agrees_through(ahead: Forecast, actual: Crossing, turn: Size) {
   }
 }
 
+// Whether the figure's first `count` steps went as forecast, as far as the forecast shows them.
 spec fn shares_steps(ahead: Forecast, actual: Crossing, figure: Figure, count: Int) -> Bool {
   every at in 0..min(count, ahead.now.turn()) {
     actual.part(figure).get(at) == ahead.later.part(figure).get(at)
