@@ -32,14 +32,28 @@ It needs a UTF-8 terminal of at least 80 by 24.
 | `q` | quit, and print the options that lead back to this room |
 
 ## How we know that it works
-**Proved,** of the rules in src/crossing.stet:
+**Proved,** of the rules (src/crossing.stet and src/app.stet):
 - Each echo performs your moves in order, one every second or fourth turn, and skips none.
 - A door opens exactly when figures step onto all its notes in one turn, and no later move shuts it.
-- A figure whose turn it is moves one tile, unless it rests or a wall or a shut door absorbs the move. Nobody else moves.
-- Undoing a move puts everything back as it was.
+- A figure whose turn it is moves one tile the way that its move points, unless it rests or a wall or a shut door absorbs the move. Nobody else moves.
+- The step on record for a turn is what happened on it: the move, the note, and whether it was absorbed.
+- Undoing a move puts everything back as it was, except that the ripples stop.
 
-Those proofs take as given which tile is at a spot, and which way each move points. Both are tested.
+**Proved,** of the forecast that the strip and the trails are drawn from (src/forecast.stet):
+- It has every move that you've made, for each figure, on the turn on which that figure performs it.
+- Whatever you do next, those steps happen as forecast, and the doors that it expects open on their turns. That holds until a door opens on a turn that it didn't expect, which always takes a note from a move that you had yet to make.
+- Until then, if you step onto a cued note on the cued turn, a door opens on that turn. Whether you can get there in time, and that no cue is missing, are only tested.
 
-**Checked whenever a room is made:** its own walk opens every door and ends at the exit.
+**Checked whenever a room is made,** whether it's a lesson or generated (src/puzzle.stet):
+- Its own walk opens every door and ends at the exit.
+- Each door bars the way to the exit. It's proved that in a room which passes this check, no walk reaches the exit while any door is shut.
 
-**Only tested:** that the generator always comes up with a room, that there's no way around a generated room's doors, that the strip's forecast and the hints are right, and the screen and the keys.
+A lesson that failed would stop the build, and a generated room would panic before it was shown. It's also proved that a hint gives the next move of the room's own walk, or takes back just enough moves to rejoin it.
+
+The proofs are about calls that return. They don't rule out a panic, and they stop short of the screen.
+
+**Only tested:**
+- What's drawn. The hall's doors, chimes, figures and trails, and the strip's ruler, lanes and caption, are compared with a plain model of the rules (src/model.tests), on every turn of the lessons and on random walks in a crowded room. The colors aren't checked.
+- Which cues are given. They're compared with a search of the walks that you could take, and played out.
+- That the generator always comes up with a room, and that its doors open on the turns that the advice names.
+- The keys, the rest of the screen, and putting the terminal back.
