@@ -94,3 +94,10 @@ test "the ruler marks a door that the echoes are going to open" {
   expect not crossing.is_open(0)
   expect draw(Forecast.new(crossing), 80).text().starts_with("           4♫      8")
 }
+
+test "when two doors each lack a note on one turn, the lane and the caption cue the first door's" {
+  hall = read_room(["@C###q", "E.1.2>", "h.G###"], ["CG", "EG"])
+  lines = draw(Forecast.new(Crossing.after_walk(hall, read_walk("→→"))), 80).text().lines()
+  expect lines[4].trim() == "A door opens on turn 4 if you step onto C in exactly 2 moves."
+  expect lines[1].starts_with("  @  →C→×□ ?C_ ")
+}
