@@ -51,6 +51,9 @@ pub fn Forecast.cues(self, last_turn: Size) -> List<Cue> {
     @now.turn() < cue.turn <= last_turn and @completes_a_chord(cue)
   }
 
+  // She can only step onto one note at a time, so no turn has two cues.
+  claim every at in 1..result.size { result[at - 1].turn < result[at].turn }
+
   var cues = List<Cue>()
   for turn in @now.turn() + 1..=last_turn {
     sounded = Figure.all.filter_map(figure => @step_on(turn, figure)?.note)

@@ -43,9 +43,11 @@ fn expected_lane(scenes: [Scene], now: Size, figure: Size, cues: [Cue]) -> Text 
     if step is not none { count += 1 }
     if not turns.has(turn) { continue }
 
+    // No cue may hide another.
+    marks = cues.filter(cue => cue.turn == turn).map(cue => "?{cue.note.letter}")
     lane.add(
-      if figure == 0 and cues.last_where(cue => cue.turn == turn) is some(cue) {
-        "?{cue.note.letter}"
+      if figure == 0 and not marks.is_empty() {
+        marks.join("")
       } else if step is some(taken) {
         if count <= now { step_text(taken) } else if count == now + 1 { "□ " } else { "_ " }
       } else {
