@@ -23,5 +23,6 @@
 - Hints lead along that walk, or back to it, even if the player's own walk could still work.
 - The strip and the trails show what happens if the player opens no more doors. A door that she opens may let through a step that was shown as absorbed.
 - The strip cues a chord that lacks only her note, if she could reach it in time with every other door open.
+- A turn has at most one cue. If several doors could open on it, the cue is for the first of them on the way to the exit.
 - Generated rooms get harder from room 6 to room 19, and then the harder kinds repeat with new halls. They include dim chimes that no door needs.
 - Changing rooms discards the walk.

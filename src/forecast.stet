@@ -56,17 +56,24 @@ pub fn Forecast.cues(self, last_turn: Size) -> List<Cue> {
 
   var cues = List<Cue>()
   for turn in @now.turn() + 1..=last_turn {
-    sounded = Figure.all.filter_map(figure => @step_on(turn, figure)?.note)
-    for index, door in @now.room.doors {
-      if @later.opened_on[index] is some(opened) and opened <= turn { continue }
-      [missing] = door.chord.filter(note => not sounded.has(note)) else continue
-      if door.chord.size > 1 and @can_reach(missing, door, turn - @now.turn()) {
-        cues.push(Cue { turn, note: missing })
-      }
-    }
+    if @note_to_cue(turn) is some(note) { cues.push(Cue { turn, note }) }
   }
 
   cues
+}
+
+// If several doors each lack one note on that turn, it's the note of the first that she'll come to.
+fn Forecast.note_to_cue(self, turn: Size) -> Note? {
+  claim if result is some(note) { @completes_a_chord(Cue { turn, note }) }
+
+  sounded = Figure.all.filter_map(figure => @step_on(turn, figure)?.note)
+  for index, door in @now.room.doors {
+    if @later.opened_on[index] is some(opened) and opened <= turn { continue }
+    [missing] = door.chord.filter(note => not sounded.has(note)) else continue
+    if door.chord.size > 1 and @can_reach(missing, door, turn - @now.turn()) { return missing }
+  }
+
+  none
 }
 
 // This supposes that the player will open any other door that's in her way.

@@ -82,7 +82,7 @@ fn check_cues(sample: Sample) -> Int {
       if scenes[turn].is_open[index] { continue }
       [note] = door.chord.filter(each => not scenes[turn].sounds(each)) else continue
       way = way_to(hall, scenes[now].spots[0], door.spot, note, turn - now) else continue
-      expected.push(Cue { turn, note })
+      if expected.last()?.turn != turn { expected.push(Cue { turn, note }) }
 
       // Another door may stop her, or she may open one on the way. Nothing else can spoil it.
       played = model.play_out(hall, sample.walk + way)
