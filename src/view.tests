@@ -1,4 +1,6 @@
 // A Session runs the view with no terminal.
+import colors { ColorSupport }
+import extra/tui { Style }
 import ./app { RoomNumber }
 import ./crossing { Crossing }
 import ./notation { read_walk }
@@ -184,4 +186,19 @@ test "a count of steps that's too wide isn't cut short" {
   for _ in 0..14_000 { game.play(:rest) }
   lines = render(edit session, edit game).lines()
   expect lines[strip_top + 2].ends_with("+6986") and lines[strip_top + 3].ends_with("+many")
+}
+
+// Whether a terminal with so few colors draws the run's text in the color of its background.
+fn vanishes(run: Run, support: ColorSupport) -> Bool {
+  swapped = Style { ..run.style, color: run.style.background, background: run.style.color }
+  not run.text.is_blank()
+    and tui.format_runs([run], support) == tui.format_runs([Run { ..run, style: swapped }], support)
+}
+
+test "a step that's about to be absorbed shows its × on a terminal with 16 colors" {
+  var game = App.new(2027, 3), session = ui.Session.new((80, 24))
+  session.send_keys("sss")
+  rows = session.render((edit provider) => with ui.View = edit provider { show(edit game) }).runs()
+  crosses = rows[strip_top + 2].filter(run => run.text.contains("×"))
+  expect crosses.size == 3 and not crosses.any(run => vanishes(run, :ansi16))
 }
