@@ -3,6 +3,7 @@ import colors { ColorSupport }
 import extra/tui { Style }
 import ./app { RoomNumber }
 import ./crossing { Crossing }
+import ./lessons
 import ./notation { read_walk }
 
 fn render(edit session: ui.Session, edit game: App) -> Text {
@@ -201,4 +202,32 @@ test "a step that's about to be absorbed shows its × on a terminal with 16 colo
   rows = session.render((edit provider) => with ui.View = edit provider { show(edit game) }).runs()
   crosses = rows[strip_top + 2].filter(run => run.text.contains("×"))
   expect crosses.size == 3 and not crosses.any(run => vanishes(run, :ansi16))
+}
+
+// The ripples are left out, since one may pass over a dim mark for a moment.
+fn check_colors(edit game: App) {
+  while game.ripple_radius is not none { game.spread_ripples() }
+  var session = ui.Session.new((80, 24))
+  rows = session.render((edit provider) => with ui.View = edit provider { show(edit game) }).runs()
+  for support in [ColorSupport.ansi16, :ansi256, :true_color] {
+    expect rows.flat_map(row => row.filter(run => vanishes(run, support))).is_empty()
+  }
+}
+
+test "nothing is drawn in the color of its background, all through the lessons" {
+  var game = App.new(2027, each(1..=lessons.count))
+  for move in copy game.puzzle.walk {
+    game.play(move)
+    check_colors(edit game)
+  }
+
+  game.shows_help = true
+  check_colors(edit game)
+}
+
+test "nor on any walk, with the hints on" (walk: List<Move>, lesson: u8) {
+  var game = App.new(2027, 1 + lesson % lessons.count)
+  game.shows_hint = true
+  for move in walk.first_items(30) { game.play(move) }
+  check_colors(edit game)
 }
