@@ -80,7 +80,7 @@ fn draw_lane(edit frame: Frame, ahead: Forecast, figure: Figure, first: Size, la
 fn draw_step(edit frame: Frame, column: Int, row: Int, step: Step, color: Rgb, paper: Rgb) {
   frame.put(column, row, step.move.arrow, bold(color, paper))
   if step.note is some(note) { frame.append(note.letter, bold(note_color(note), paper)) }
-  if step.was_absorbed() { frame.append("×", ink(palette.faint, paper)) }
+  if step.was_absorbed() { frame.append("×", ink(color, paper)) }
 }
 
 fn draw_caption(edit frame: Frame, turn: Size, cue: Cue?) {
