@@ -103,3 +103,10 @@ test "when two doors each lack a note on one turn, the lane and the caption cue 
   expect lines[4].trim() == "A door opens on turn 4 if you step onto C in exactly 2 moves."
   expect lines[1].starts_with("  @  →C→×□ ?C_ ")
 }
+
+test "a door's mark doesn't run into the numbers beside it after turn 1000" {
+  walk = List<Move>.filled(1001, :rest) + [:right]
+  crossing = Crossing.after_walk(read_room(["@C1", "hq#"], ["C"]), walk)
+  ruler = draw(Forecast.new(crossing), 80).text().lines()[0]
+  expect ruler.words().list()[..2].join(" ") == "1002♫ 1008"
+}
