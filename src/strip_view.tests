@@ -110,3 +110,48 @@ test "a door's mark doesn't run into the numbers beside it after turn 1000" {
   ruler = draw(Forecast.new(crossing), 80).text().lines()[0]
   expect ruler.words().list()[..2].join(" ") == "1002♫ 1008"
 }
+
+// Reads the ruler as a player would. A label is some digits, a ♫ or both, and belongs to the turn
+// that it begins over.
+fn read_ruler(ruler: Str, now: Size) -> Map<Int, Text> {
+  var labels = Map<Int, Text>(), turn = 0, previous = ' '
+  for column, char in ruler.char_list() {
+    if char != ' ' {
+      if not previous.is_digit() {
+        expect (column - 5) % 2 == 0
+        turn = visible_turns(now)[(column - 5) / 2]
+      }
+
+      labels.get_or_insert(turn, "").push_char(char)
+    }
+
+    previous = char
+  }
+
+  labels
+}
+
+test "however long the walk, each label names its own turn, and each door's turn is marked" {
+  // Two doors open close together, around where the turns gain a digit.
+  first_turn = each(10, 100, 1000, 10_000) + each(-3..=2)
+  second_turn = first_turn + each(1..=4)
+  var walk = List<Move>.filled(second_turn, :rest)
+  (walk[first_turn - 1], walk[second_turn - 1]) = (:right, :right)
+  hall = read_room(["@CE12", "#####", "hq###"], each(["C", "E"], ["E", "C"]))
+  ruler = draw(Forecast.new(Crossing.after_walk(hall, walk)), 80).text().lines()[0]
+
+  labels = read_ruler(ruler, second_turn)
+  for turn in visible_turns(second_turn) {
+    label = labels.get(turn) else ""
+    if turn == second_turn {
+      expect label == "{turn}♫"
+    } else if turn == first_turn {
+      expect label == "{turn}♫" or label == "♫"
+    } else if turn % 4 != 0 {
+      expect label == ""
+    } else {
+      is_beside_a_mark = first_turn - 3 < turn < second_turn + 3
+      expect label == "{turn}" or (label == "" and is_beside_a_mark)
+    }
+  }
+}
