@@ -34,16 +34,21 @@ fn column_of(turn: Int, first: Int) -> Int { label_columns + (turn - first) * tu
 fn lane_row(figure: Figure) -> Int { 1 + Int(figure) }
 
 // Numbers the turns on which all three figures move, and marks those on which a door opens.
+// A number is left out if it would run into a mark.
 fn draw_ruler(edit frame: Frame, ahead: Forecast, first: Size, last: Size) {
+  openings = ahead.later.opened_on.filter_map(opened => opened)
+  var free_from = 0
   for turn in first..=last {
-    if turn % Figure.quarter.period == 0 {
-      frame.put(column_of(turn, first), 0, "{turn}", ink(palette.faint))
-    }
-  }
+    (column, digits) = (column_of(turn, first), "{turn}")
+    has_room = not openings.any(later => {
+      turn < later <= last and column_of(later, first) <= column + digits.size
+    })
 
-  for opened in ahead.later.opened_on {
-    if opened is some(turn) and first <= turn <= last {
-      frame.put(column_of(turn, first), 0, "{turn}♫", badge(palette.gold))
+    if openings.has(turn) {
+      frame.put(column, 0, if has_room { "{digits}♫" } else { "♫" }, badge(palette.gold))
+      free_from = frame.write_position().0
+    } else if turn % Figure.quarter.period == 0 and has_room and column >= free_from {
+      frame.put(column, 0, digits, ink(palette.faint))
     }
   }
 }
