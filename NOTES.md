@@ -1,6 +1,11 @@
 # Notes
 
 ## Open questions
+- **Should the strip cue a note that's behind a shut door?** It does, since that helps her plan for a later door. But the door in the way may be impossible to open in time. With `--seed 27 --room 16`, after the keys `.sad`, the caption asks for C in exactly 4 moves, and no walk can do that. The alternatives are to leave such cues out, or to have the caption say that another door has to open first.
+- **Should the strip mark the steps that hang on a shut door?** It shows them like any other, and they change when she opens it. With `--seed 100 --room 10`, after `wwdwdsd`, ½'s step on turn 14 is shown as absorbed, and `s` then lets it through.
+- **Should restarting be undoable?** One press of `r`, `n` or `p` discards the walk for good, and `r` is close to `d`. It could ask first, or `u` could bring the walk back.
+- **Should the keys work while the terminal is too small?** They do, so she can move or lose her walk without seeing it. All but `q` could be ignored until the game fits.
+- **Should a terminal with 16 colors get a palette of its own?** It gets the nearest colors, which make the walls and the advice dark blue on black. Setting `NO_COLOR=1` avoids that.
 - **Should the notes be heard?** SPEC.md asks for a terminal program, and a terminal can't play a chord without running another program. So notes are shown and not played.
 - **Should progress be saved?** SPEC.md doesn't ask for it, so no file is written, and any room can be visited at any time.
 
@@ -24,5 +29,6 @@
 - The strip and the trails show what happens if the player opens no more doors. A door that she opens may let through a step that was shown as absorbed.
 - The strip cues a chord that lacks only her note, if she could reach it in time with every other door open.
 - A turn has at most one cue. If several doors could open on it, the cue is for the first of them on the way to the exit.
+- On the ruler, a turn's number is left out where it would run into a door's ♫.
 - Generated rooms get harder from room 6 to room 19, and then the harder kinds repeat with new halls. They include dim chimes that no door needs.
 - Changing rooms discards the walk.
