@@ -11,8 +11,13 @@ fn render(edit session: ui.Session, edit game: App) -> Text {
 }
 
 // Returns the state and the screen after these keys are typed in a room.
-fn type_in(number: RoomNumber, keys: Str, size: (Int, Int) = (80, 24)) -> (App, Text) {
-  var game = App.new(2027, number), session = ui.Session.new(size)
+fn type_in(
+  number: RoomNumber,
+  keys: Str,
+  size: (Int, Int) = (80, 24),
+  seed: Int = 2027,
+) -> (App, Text) {
+  var game = App.new(seed, number), session = ui.Session.new(size)
   session.send_keys(keys)
   screen = render(edit session, edit game)
   (game, screen)
@@ -91,8 +96,9 @@ test "it draws on a terminal of any size" (columns: u8, rows: u8) {
   _ = type_in(1, "d", (columns, rows))
 }
 
-fn strip_after(number: RoomNumber, keys: Str) -> List<Text> {
-  screen_after(number, keys).lines()[strip_top..strip_top + 5].map(line => "{line.trim_end()}")
+fn strip_after(number: RoomNumber, keys: Str, seed: Int = 2027) -> List<Text> {
+  (_, screen) = type_in(number, keys, seed: seed)
+  screen.lines()[strip_top..strip_top + 5].map(line => "{line.trim_end()}")
 }
 
 test "the strip puts each step under the turn on which it's performed" {
@@ -111,6 +117,36 @@ test "doing what the caption says opens a door on the turn that it names" {
   expect screen_after(4, "sdwdsdd").contains("╔CEG╗")
   expect not screen_after(4, "sdwdsddw").contains("╔")
   expect strip_after(4, "sdwdsddw")[0].contains(" 8♫")
+}
+
+// The turn and the note of each cue in the player's lane.
+fn cues_after(number: RoomNumber, keys: Str, seed: Int) -> List<(Int, Char)> {
+  lane = strip_after(number, keys, seed)[1].char_list()
+  first_turn = max(1, keys.size - 5)
+  var cues = List<(Int, Char)>()
+  for column, mark in lane {
+    if mark == '?' { cues.push((first_turn + (column - 5) / 2, lane[column + 1])) }
+  }
+
+  cues
+}
+
+test "a note isn't cued if a shut door keeps her from it" {
+  expect cues_after(16, ".sad", seed: 27).is_empty()
+  expect strip_after(16, ".sad", seed: 27)[4].trim()
+    == "Your next move echoes on turn 10, and again on turn 20."
+}
+
+test "a note behind a door is cued once she has opened that door" {
+  expect cues_after(17, "wdsw", seed: 0) == [(6, 'F')]
+  expect cues_after(17, "wdswww", seed: 0) == [(16, 'A')]
+}
+
+test "or if the ruler shows the door opening in time" {
+  expect strip_after(17, "wwdd", seed: 8)[0].contains(" 8♫")
+  expect cues_after(17, "wwdd", seed: 8).has((16, 'C'))
+  expect strip_after(17, "ddwwadads", seed: 8)[0].contains(" 16♫")
+  expect cues_after(17, "ddwwadads", seed: 8) == [(12, 'B')]
 }
 
 test "the strip marks the turn on which a door opened" {
