@@ -2,7 +2,7 @@
 part proofs/forecast
 
 import ./crossing { Crossing, Step, opened_before, pace }
-import ./room { Door, Figure, Note }
+import ./room { Door, Figure, Move, Note, Spot }
 
 // The forecast comes from playing the real rules with the player at rest. The only thing that she
 // can do to change it is to open a door that would have absorbed one of those moves.
@@ -13,6 +13,7 @@ pub type Forecast {
 }
   claim @later.room == @now.room and @later.walk.size == 4 * @now.walk.size
   claim every at, move in @later.walk { move == (@now.walk.get(at) else :rest) }
+  claim @now.part(:lead).is_prefix_of(@later.part(:lead))
 
 // A chord that the player can complete, by stepping onto `note` on that turn.
 pub data Cue { turn: Size, note: Note }
@@ -50,6 +51,9 @@ pub fn Forecast.cues(self, last_turn: Size) -> List<Cue> {
   claim every cue in result {
     @now.turn() < cue.turn <= last_turn and @completes_a_chord(cue)
   }
+
+  // She's never sent after a note that she can't get to.
+  claim every cue in result { @is_within_reach(cue) }
 
   // She can only step onto one note at a time, so no turn has two cues.
   claim every at in 1..result.size { result[at - 1].turn < result[at].turn }
@@ -99,6 +103,39 @@ spec fn Forecast.lacks_only(self, door: Size, turn: Size, missing: Note) -> Bool
     }
 }
 
+// Some moves that the player could make from here.
+spec data Way { moves: List<Move> }
+
+spec fn Forecast.is_within_reach(self, cue: Cue) -> Bool {
+  any way: Way { @leads_to(way.moves, cue) }
+}
+
+// Whether the last of these moves is made on the cue's turn, and steps onto its note.
+spec fn Forecast.leads_to(self, moves: [Move], cue: Cue) -> Bool {
+  moves.size > 0
+    and @now.turn() + moves.size == cue.turn
+    and @spot_after(moves) != @spot_after(moves[..moves.size - 1])
+    and @now.room.tile(@spot_after(moves)) == :chime(cue.note)
+}
+
+// Where these moves take the player, if each door opens just when it's expected to.
+spec fn Forecast.spot_after(self, moves: [Move]) -> Spot {
+  last = moves.last() else return @now.spot(:lead)
+  from = @spot_after(moves[..moves.size - 1])
+  (x, y) = (from.x + last.dx, from.y + last.dy)
+  if @is_passable(x, y, @now.turn() + moves.size) { Spot { x, y } } else { from }
+}
+
+spec fn Forecast.is_passable(self, x: Int, y: Int, turn: Int) -> Bool {
+  rows = @now.room.rows
+  0 <= y < rows.size
+    and 0 <= x < rows[y].size
+    and rows[y][x] is not :wall
+    and every at, door in @now.room.doors {
+      door.spot != Spot { x, y } or opened_before(@later.opened_on, at, turn)
+    }
+}
+
 // Whether `actual` is the same crossing as the one that was forecast, at that turn or a later one.
 spec fn Forecast.is_continued_by(self, actual: Crossing) -> Bool {
   actual.room == @now.room and @now.walk.is_prefix_of(actual.walk)
@@ -138,6 +175,18 @@ pub proof fn comes_true(ahead: Forecast, actual: Crossing, turn: Size) {
   }
 
   agrees_through(ahead, actual, turn)
+}
+
+// A way that leads to a cue in the forecast does so by the real rules, unless a door opens that the
+// forecast didn't foresee.
+pub proof fn a_way_reaches_its_cue(ahead: Forecast, moves: [Move], cue: Cue, actual: Crossing) {
+  require ahead.leads_to(moves, cue) and ahead.now.room.tile(ahead.now.spot(:lead)) is not :wall
+  require actual.room == ahead.now.room and actual.walk == ahead.now.walk + moves
+  require ahead.foresaw_doors(actual, cue.turn)
+  claim actual.step_on(cue.turn, :lead)?.note == cue.note
+
+  follows_the_way(ahead, moves, actual, moves.size - 1)
+  follows_the_way(ahead, moves, actual, moves.size)
 }
 
 // If the player steps onto a cued note on the cued turn, then a door opens on that turn.

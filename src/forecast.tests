@@ -1,6 +1,6 @@
 import ./notation { read_room, read_walk }
 import ./model { Scene }
-import ./room { Move, Room, Spot }
+import ./room { Move, Room }
 import ./samples { Sample }
 
 fn forecast_after(map: [Str], chords: [Str], arrows: Str) -> Forecast {
@@ -35,6 +35,16 @@ test "a note behind the door itself isn't cued" {
   expect forecast_after(["@1C", "h##", "E#q"], ["CE"], "↓↑↓").cues(30).is_empty()
 }
 
+test "she can't step into a door until the turn after it opens" {
+  // The echoes open the first door on turn 4, and ½ sounds G on turns 6 and 10.
+  chords = ["CE", "AG"]
+  beside = forecast_after(["@1A2", "####", "h.EG", "qC##"], chords, "→→→")
+  expect beside.later.opened_on == [4, none] and beside.cues(30) == [Cue { turn: 6, note: :a }]
+  further = ["@1.A2", "#####", "h.EG#", "qC###"]
+  expect forecast_after(further, chords, "→→→").cues(30).is_empty()
+  expect forecast_after(further, chords, "→→→←→").cues(30) == [Cue { turn: 10, note: :a }]
+}
+
 test "a door that opened on an earlier turn isn't cued again" {
   map = ["@C.#.", "hE.1.", "q..#."]
   ahead = forecast_after(map, ["CE"], "·→←→←")
@@ -49,18 +59,21 @@ test "nor is one that the echoes are going to open first" {
   expect ahead.cues(30).is_empty()
 }
 
-// Finds a walk of exactly `turns` moves whose last steps onto the note. It tries every move on
-// every turn, and takes no notice of any door but `shut`.
-fn way_to(hall: Room, from: Spot, shut: Spot, note: Note, turns: Int) -> List<Move>? {
-  var ways = Map.of_pairs([(from, List<Move>())])
-  for turn in 1..=turns {
+// Finds a walk from the end of turn `now` whose move on turn `due` steps onto the note. It tries
+// every move on every turn, with the doors as the scenes have them when that turn begins.
+fn way_to(hall: Room, scenes: [Scene], note: Note, now: Size, due: Size) -> List<Move>? {
+  var ways = Map.of_pairs([(scenes[now].spots[0], List<Move>())])
+  for turn in now + 1..=due {
     var longer = copy ways
     for _, edit way in longer { way.push(:rest) }
     for spot, way in ways {
       for move in Move.all {
         to = model.neighbor(spot, move)
-        if move is :rest or to == shut or model.is_wall(hall, to) { continue }
-        if turn == turns and model.note_at(hall, to) == note { return way + [move] }
+        if move is :rest or scenes[turn - 1].is_shut(hall, to) or model.is_wall(hall, to) {
+          continue
+        }
+
+        if turn == due and model.note_at(hall, to) == note { return way + [move] }
         if not longer.has(to) { longer[to] = way + [move] }
       }
     }
@@ -81,13 +94,16 @@ fn check_cues(sample: Sample) -> Int {
     for index, door in hall.doors {
       if scenes[turn].is_open[index] { continue }
       [note] = door.chord.filter(each => not scenes[turn].sounds(each)) else continue
-      way = way_to(hall, scenes[now].spots[0], door.spot, note, turn - now) else continue
+      way = way_to(hall, scenes, note, now, turn) else continue
       if expected.last()?.turn != turn { expected.push(Cue { turn, note }) }
 
-      // Another door may stop her, or she may open one on the way. Nothing else can spoil it.
+      // She may open a door on the way. Nothing else can spoil it.
       played = model.play_out(hall, sample.walk + way)
-      is_stopped = played[now + 1..].any(scene => scene.steps[0]?.was_absorbed == true)
-      if is_stopped or played[turn - 1].is_open != scenes[turn - 1].is_open { continue }
+      if any earlier in now..turn { played[earlier].is_open != scenes[earlier].is_open } {
+        continue
+      }
+
+      expect played[turn].steps[0]?.note == note
       expect Crossing.after_walk(hall, sample.walk + way).opened_on[index] == turn
       opened += 1
     }

@@ -50,10 +50,13 @@ pub fn play_out_and_rest(hall: Room, walk: [Move], extra: Size) -> List<Scene> {
 
 pub fn Scene.sounds(self, note: Note) -> Bool { @steps.any(step => step?.note == note) }
 
+pub fn Scene.is_shut(self, hall: Room, spot: Spot) -> Bool {
+  any index in 0..hall.doors.size { hall.doors[index].spot == spot and not @is_open[index] }
+}
+
 fn Scene.perform(edit self, hall: Room, figure: Size, move: Move) {
   to = neighbor(@spots[figure], move)
-  is_shut = any index in 0..hall.doors.size { hall.doors[index].spot == to and not @is_open[index] }
-  if move is :rest or is_shut or is_wall(hall, to) {
+  if move is :rest or @is_shut(hall, to) or is_wall(hall, to) {
     @steps[figure] = Performed { move, note: none, was_absorbed: move is not :rest }
   } else {
     @spots[figure] = to

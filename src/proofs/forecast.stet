@@ -58,3 +58,35 @@ proof fn foreseen_door_opens(ahead: Forecast, actual: Crossing, door: Size, turn
   require ahead.later.opened_on[door] == turn
   claim opened_before(actual.opened_on, door, turn + 1)
 }
+
+// After the first `count` of the moves, the player is where the forecast puts her.
+proof fn follows_the_way(ahead: Forecast, moves: [Move], actual: Crossing, count: Size) {
+  require actual.room == ahead.now.room and actual.walk == ahead.now.walk + moves
+  require ahead.foresaw_doors(actual, actual.turn()) and count <= moves.size
+  require ahead.now.room.tile(ahead.now.spot(:lead)) is not :wall
+  claim ahead.now.room.tile(ahead.spot_after(moves[..count])) is not :wall
+  claim lead_after(actual, ahead.now.turn() + count) == ahead.spot_after(moves[..count])
+
+  turn = ahead.now.turn() + count
+  if count == 0 {
+    agrees_through(ahead, actual, turn)
+  } else {
+    follows_the_way(ahead, moves, actual, count - 1)
+    agrees_through(ahead, actual, turn - 1)
+    prove every door in 0..actual.opened_on.size {
+      opened_before(actual.opened_on, door, turn)
+        == opened_before(ahead.later.opened_on, door, turn)
+    }
+
+    step = actual.part(:lead)[turn - 1]
+    prove moves[..count][..count - 1] == moves[..count - 1]
+    prove step.from == ahead.spot_after(moves[..count - 1]) and step.move == moves[count - 1]
+    target = step.from.after(step.move)
+    prove target.x == step.from.x + step.move.dx and target.y == step.from.y + step.move.dy
+    prove step.to == if ahead.is_passable(target.x, target.y, turn) { target } else { step.from }
+  }
+}
+
+spec fn lead_after(crossing: Crossing, turn: Int) -> Spot {
+  crossing.part(:lead).get(turn - 1)?.to else crossing.room.doorway(:lead)
+}
