@@ -1,7 +1,6 @@
 # Notes
 
 ## Open questions
-- **Should the strip cue a note that's behind a shut door?** It does, since that helps her plan for a later door. But the door in the way may be impossible to open in time. With `--seed 27 --room 16`, after the keys `.sad`, the caption asks for C in exactly 4 moves, and no walk can do that. The alternatives are to leave such cues out, or to have the caption say that another door has to open first.
 - **Should the strip mark the steps that hang on a shut door?** It shows them like any other, and they change when she opens it. With `--seed 100 --room 10`, after `wwdwdsd`, ½'s step on turn 14 is shown as absorbed, and `s` then lets it through.
 - **Should restarting be undoable?** One press of `r`, `n` or `p` discards the walk for good, and `r` is close to `d`. It could ask first, or `u` could bring the walk back.
 - **Should the keys work while the terminal is too small?** They do, so she can move or lose her walk without seeing it. All but `q` could be ignored until the game fits.
@@ -16,6 +15,7 @@
 4. Every room that I'm given can be crossed, and only by opening all its doors.
 5. The strip tells me the truth about what my echoes will do.
 6. Undo puts everything back exactly as it was.
+7. If the strip cues a note, some walk takes me onto it on that turn, unless a door opens when the ruler didn't say that it would.
 
 ## Other rules
 - A rest is a move too. It takes a turn, and the echoes repeat it.
@@ -27,8 +27,8 @@
 - There's no limit on turns. Par is the length of the walk that the room was built around, and can sometimes be beaten.
 - Hints lead along that walk, or back to it, even if the player's own walk could still work.
 - The strip and the trails show what happens if the player opens no more doors. A door that she opens may let through a step that was shown as absorbed.
-- The strip cues a chord that lacks only her note, if she could reach it in time with every other door open.
-- A turn has at most one cue. If several doors could open on it, the cue is for the first of them on the way to the exit.
+- The strip cues a chord that lacks only her note, if she can step onto it on that turn. Her way may pass doors that are open, or that the ruler shows opening before the turn on which she'd step into them.
+- A turn has at most one cue. If she could open several doors on it, the cue is for the first of them on the way to the exit.
 - On the ruler, a turn's number is left out where it would run into a door's ♫.
 - Generated rooms get harder from room 6 to room 19, and then the harder kinds repeat with new halls. They include dim chimes that no door needs.
 - Changing rooms discards the walk.

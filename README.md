@@ -42,7 +42,8 @@ It needs a UTF-8 terminal of at least 80 by 24.
 **Proved,** of the forecast that the strip and the trails are drawn from (src/forecast.stet):
 - It has every move that you've made, for each figure, on the turn on which that figure performs it.
 - Whatever you do next, those steps happen as forecast, and the doors that it expects open on their turns. That holds until a door opens on a turn that it didn't expect, which always takes a note from a move that you had yet to make.
-- Until then, if you step onto a cued note on the cued turn, a door opens on that turn. That doesn't mean that you can get there: the note may be behind another door, which you can't open in time.
+- Until then, if you step onto a cued note on the cued turn, a door opens on that turn.
+- Some walk takes you onto each cued note on its turn, unless a door opens on the way that the forecast didn't expect.
 - No turn has more than one cue.
 
 **Checked whenever a room is made,** whether it's a lesson or generated (src/puzzle.stet):
@@ -55,6 +56,6 @@ The proofs are about calls that return. They don't rule out a panic, and they st
 
 **Only tested:**
 - What's drawn. The hall's doors, chimes, figures and trails, and the strip's ruler, lanes and caption, are compared with a plain model of the rules (src/model.tests), on every turn of the lessons and on random walks in a crowded room. Of the colors, it's only checked that nothing is drawn in the color of its background once the ripples have died away.
-- Which cues are given. They're compared with a search of the walks that you could take if every other door were open, and played out where no door gets in the way.
+- That no cue is missing, and that a turn's cue is for the first door that you could open on it. The cues are compared with a search of the model's walks, and played out.
 - That the generator always comes up with a room, and that its doors open on the turns that the advice names.
 - The keys, the rest of the screen, and putting the terminal back.

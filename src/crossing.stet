@@ -118,6 +118,13 @@ pub fn Crossing.is_blocked(self, spot: Spot) -> Bool {
     or any door in 0..@room.doors.size { @room.doors[door].spot == spot and not @is_open(door) }
 }
 
+// The same, with the doors as they were when that turn began.
+pub fn Crossing.is_blocked_on(self, turn: Size, spot: Spot) -> Bool {
+  @room.tile(spot) is :wall or any door in 0..@room.doors.size {
+    @room.doors[door].spot == spot and not (@opened_on[door] is some(opened) and opened < turn)
+  }
+}
+
 pub fn Crossing.is_won(self) -> Bool { @room.tile(@spot(:lead)) is :exit }
 
 // Plays one turn, in which the player makes `move`.

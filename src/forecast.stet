@@ -1,8 +1,8 @@
 // Looks ahead at what the echoes are going to do with the moves that they still owe.
-part proofs/forecast
+part proofs/forecast, proofs/reach
 
 import ./crossing { Crossing, Step, opened_before, pace }
-import ./room { Door, Figure, Move, Note, Spot }
+import ./room { Figure, Move, Note, Spot }
 
 // The forecast comes from playing the real rules with the player at rest. The only thing that she
 // can do to change it is to open a door that would have absorbed one of those moves.
@@ -45,8 +45,8 @@ pub fn Forecast.step_on(self, turn: Size, figure: Figure) -> Step? {
   if turn > @now.turn() * figure.period { none } else { @later.step_on(turn, figure) }
 }
 
-// Lists the cues up to `last_turn`, soonest first. It leaves out a note that's too far away to
-// reach in time.
+// Lists the cues up to `last_turn`, soonest first. It leaves out a note that she can't reach in
+// time.
 pub fn Forecast.cues(self, last_turn: Size) -> List<Cue> {
   claim every cue in result {
     @now.turn() < cue.turn <= last_turn and @completes_a_chord(cue)
@@ -68,24 +68,60 @@ pub fn Forecast.cues(self, last_turn: Size) -> List<Cue> {
 
 // If several doors each lack one note on that turn, it's the note of the first that she'll come to.
 fn Forecast.note_to_cue(self, turn: Size) -> Note? {
-  claim if result is some(note) { @completes_a_chord(Cue { turn, note }) }
+  require turn > @now.turn()
+  claim if result is some(note) {
+    @completes_a_chord(Cue { turn, note }) and @is_within_reach(Cue { turn, note })
+  }
 
   sounded = Figure.all.filter_map(figure => @step_on(turn, figure)?.note)
   for index, door in @now.room.doors {
     if @later.opened_on[index] is some(opened) and opened <= turn { continue }
     [missing] = door.chord.filter(note => not sounded.has(note)) else continue
-    if door.chord.size > 1 and @can_reach(missing, door, turn - @now.turn()) { return missing }
+    if door.chord.size > 1 and @can_reach(Cue { turn, note: missing }) { return missing }
   }
 
   none
 }
 
-// This supposes that the player will open any other door that's in her way.
-fn Forecast.can_reach(self, note: Note, door: Door, turns: Int) -> Bool {
-  @now.room.distances(@now.spot(:lead), [door.spot]).any((spot, distance) => {
-    // To sound the tile that she's on, she has to step off it and back.
-    @now.room.tile(spot) == :chime(note) and (if distance == 0 { 2 } else { distance }) <= turns
-  })
+// Follows every walk that she could take, a turn at a time, since a door may open on the way.
+fn Forecast.can_reach(self, cue: Cue) -> Bool {
+  require cue.turn > @now.turn()
+  claim result == @is_within_reach(cue)
+
+  // She can rest, so a spot that's within reach stays so.
+  var spots = Set.of([@now.spot(:lead)])
+  proof starts_where_she_stands(self, spots)
+  for turn in @now.turn() + 1..cue.turn {
+    invariant @are_all_within_reach(spots, turn - 1)
+
+    landings = @steps_from(spots, turn)
+    spec before = spots
+    spots.extend(landings)
+    proof spreads_by_a_step(self, before, landings, spots, turn)
+  }
+
+  landings = @steps_from(spots, cue.turn)
+  proof lands(self, spots, landings, cue.turn)
+  landings.any(spot => @now.room.tile(spot) == :chime(cue.note))
+}
+
+// The spots that she can step onto on that turn, if she begins it on one of these.
+fn Forecast.steps_from(self, spots: Set<Spot>, turn: Size) -> List<Spot> {
+  claim @are_one_step_on(spots, result, turn)
+
+  var landings = List<Spot>()
+  for from in spots {
+    invariant every to: Spot {
+      landings.has(to) == any done in spots { not _rest.has(done) and @is_step(done, to, turn) }
+    }
+
+    neighbors = [from.after(:up), from.after(:down), from.after(:left), from.after(:right)]
+    open = neighbors.filter(to => not @later.is_blocked_on(turn, to))
+    prove every to: Spot { open.has(to) == @is_step(from, to, turn) }
+    landings.extend(open)
+  }
+
+  landings
 }
 
 // Whether the cue's note is all that some door lacks on the cue's turn.
