@@ -46,6 +46,25 @@ test "undo puts the screen back, past both doors and from the exit" {
   expect screen_after(5, keys + "u".repeat(count)) == screen_after(5, keys[..keys.size - count])
 }
 
+test "on turn 0, undo brings back the walk that a restart discarded, and then earlier ones" {
+  for presses, walk in ["d", "", "s", "", "ddd", "dd", "d", "", ""] {
+    expect screen_after(1, "dddrrsrd" + "u".repeat(presses)) == screen_after(1, walk)
+  }
+}
+
+test "a room that was crossed and restarted is crossed again after undo" {
+  expect screen_after(1, "{first_room_keys}ru").contains("Crossed in 9 turns")
+}
+
+test "each room keeps its walk and all that can be undone in it, and undo never changes rooms" {
+  keys = "dddddsddd\rddrp"
+  expect screen_after(1, keys) == screen_after(1, "dddddsddd")
+  expect screen_after(1, keys).contains("Crossed in 9 turns")
+  for presses, walk in ["", "dd", "d", "", ""] {
+    expect screen_after(1, "{keys}n" + "u".repeat(presses)) == screen_after(2, walk)
+  }
+}
+
 test "a door shows its notes until they ring together" {
   expect screen_after(1, "ddd").contains("╔C═E╗")
   opened = screen_after(1, "dddd")
