@@ -85,3 +85,23 @@ fn played_and_undone(take game: App, move: Move) -> App {
   game.undo()
   game
 }
+
+// So does undoing a restart.
+fn restarted_and_undone(take game: App) -> App {
+  require game.crossing.turn() > 0
+  claim result == App { ..old game, ripple_radius: none }
+
+  game.restart()
+  game.undo()
+  game
+}
+
+// A room is as it was left.
+fn left_and_returned(take game: App) -> App {
+  require game.number < Int.max_value()
+  claim result.number == (old game).number and result.crossing == (old game).crossing
+
+  game.next_room()
+  game.previous_room()
+  game
+}

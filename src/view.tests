@@ -222,6 +222,46 @@ test "any keys leave a game that its walk accounts for" (choices: List<u8>) {
   }
 }
 
+table Press     | keys: Str   | arrows: Str {
+  down          | "s"         | "↓"
+  right         | "d"         | "→"
+  across_room_1 | "ddddsdddd" | "→→→→↓→→→→"
+  undo          | "u"         | ""
+  restart       | "r"         | ""
+  next          | "n"         | ""
+  previous      | "p"         | ""
+  enter         | "\r"        | ""
+}
+
+// The model keeps, for each room, every walk that has been on the screen and hasn't been undone.
+test "no key but undo loses a walk, in any room" (presses: List<Press>) {
+  var game = App.new(2027, 1), session = ui.Session.new((80, 24))
+  var histories = Map<Int, List<List<Move>>>(), number = 1
+  for press in presses.first_items(40) + List<Press>.filled(10, :undo) {
+    edit history = histories.get_or_insert(number, [[]])
+    for move in read_walk(press.arrows) {
+      walk = copy history[history.size - 1]
+      if not Crossing.after_walk(game.puzzle.room, walk).is_won() { history.push(walk + [move]) }
+    }
+
+    shown = Crossing.after_walk(game.puzzle.room, history[history.size - 1])
+    match press {
+      :down | :right | :across_room_1 => {}
+      :undo => history.truncate(max(history.size - 1, 1))
+      :restart => if shown.turn() > 0 { history.push([]) }
+      :next => number += 1
+      :previous => number = max(number - 1, 1)
+      :enter => if shown.is_won() { number += 1 }
+    }
+
+    session.send_keys(press.keys)
+    _ = render(edit session, edit game)
+    expect game.number == number
+    expect game.crossing
+      == Crossing.after_walk(game.puzzle.room, histories.get(number)?.last() else [])
+  }
+}
+
 test "a chord ripples out and dies away, and then no timer is left running" {
   var game = App.new(2027, 1), session = ui.Session.new((80, 24))
   session.send_keys("dddd")
