@@ -8,22 +8,30 @@ import ./room { Move }
 
 pub type RoomNumber = Int where it >= 1
 
+// A room, and what the player has done in it.
+pub type Visit { pub readonly puzzle: Puzzle, pub readonly crossing: Crossing }
+  // The room that's being played is the one that was checked.
+  claim @crossing.room == @puzzle.room
+
 pub type App {
   // This chooses the generated rooms, which follow the lessons.
   pub readonly seed: Int,
   pub readonly number: RoomNumber,
-  pub readonly puzzle: Puzzle,
-  pub readonly crossing: Crossing,
+  pub readonly visit: Visit,
   // How far the latest turn's ripples have spread. It's none once they've died away.
   pub readonly ripple_radius: Radius? = none,
   pub shows_hint: Bool = false,
   pub shows_help: Bool = false,
 }
-  // The room that's being played is the one that was checked.
-  claim @crossing.room == @puzzle.room
 
 pub fn App.new(seed: Int, number: RoomNumber) -> App {
-  claim result.seed == seed and result.number == number and result.crossing.walk.is_empty()
+  claim result.seed == seed and result.number == number and result.visit.crossing.walk.is_empty()
+
+  App { seed, number, visit: first_visit(seed, number) }
+}
+
+fn first_visit(seed: Int, number: RoomNumber) -> Visit {
+  claim result.crossing.walk.is_empty()
 
   chosen = if number <= lessons.count {
     lessons.all()[number - 1]
@@ -31,16 +39,17 @@ pub fn App.new(seed: Int, number: RoomNumber) -> App {
     composer.compose(seed, number - 1 - lessons.count)
   }
 
-  App { seed, number, puzzle: chosen, crossing: Crossing.new(chosen.room) }
+  Visit { puzzle: chosen, crossing: Crossing.new(chosen.room) }
 }
 
 // Once the room is crossed, the walk is over.
 pub fn App.play(edit self, move: Move) {
   claim @is_in_same_room(old self)
-  claim @crossing.walk == old @crossing.walk + if (old @crossing).is_won() { [] } else { [move] }
+  claim @visit.crossing.walk
+    == old @visit.crossing.walk + if (old @visit.crossing).is_won() { [] } else { [move] }
 
-  if @crossing.is_won() { return }
-  @crossing.advance(move)
+  if @visit.crossing.is_won() { return }
+  @visit.crossing.advance(move)
   @ripple_radius = 1
 }
 
@@ -52,16 +61,17 @@ pub fn App.spread_ripples(edit self) {
 
 pub fn App.undo(edit self) {
   claim @is_in_same_room(old self)
-  claim @crossing.walk == (old @crossing.walk)[..max((old @crossing).turn() - 1, 0)]
+  claim @visit.crossing.walk
+    == (old @visit.crossing.walk)[..max((old @visit.crossing).turn() - 1, 0)]
 
-  @crossing.undo()
+  @visit.crossing.undo()
   @ripple_radius = none
 }
 
 pub fn App.restart(edit self) {
-  claim @is_in_same_room(old self) and @crossing.walk.is_empty()
+  claim @is_in_same_room(old self) and @visit.crossing.walk.is_empty()
 
-  @crossing = Crossing.new(@puzzle.room)
+  @visit.crossing = Crossing.new(@visit.puzzle.room)
 }
 
 pub fn App.next_room(edit self) {
@@ -73,12 +83,12 @@ pub fn App.previous_room(edit self) {
 }
 
 spec fn App.is_in_same_room(self, before: App) -> Bool {
-  @seed == before.seed and @number == before.number and @puzzle == before.puzzle
+  @seed == before.seed and @number == before.number and @visit.puzzle == before.visit.puzzle
 }
 
 // Undoing a move puts back the whole sitting, except that the ripples stop.
 fn played_and_undone(take game: App, move: Move) -> App {
-  require not game.crossing.is_won()
+  require not game.visit.crossing.is_won()
   claim result == App { ..old game, ripple_radius: none }
 
   game.play(move)
@@ -88,7 +98,7 @@ fn played_and_undone(take game: App, move: Move) -> App {
 
 // So does undoing a restart.
 fn restarted_and_undone(take game: App) -> App {
-  require game.crossing.turn() > 0
+  require game.visit.crossing.turn() > 0
   claim result == App { ..old game, ripple_radius: none }
 
   game.restart()
@@ -99,7 +109,7 @@ fn restarted_and_undone(take game: App) -> App {
 // A room is as it was left.
 fn left_and_returned(take game: App) -> App {
   require game.number < Int.max_value()
-  claim result.number == (old game).number and result.crossing == (old game).crossing
+  claim result.number == (old game).number and result.visit.crossing == (old game).visit.crossing
 
   game.next_room()
   game.previous_room()

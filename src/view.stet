@@ -62,7 +62,7 @@ fn handle_game_keys(edit game: App) {
 
   if is_typed('u') or ui.is_pressed(:backspace) { game.undo() }
   if is_typed('r') { game.restart() }
-  if is_typed('n') or (game.crossing.is_won() and ui.is_pressed(:enter)) { game.next_room() }
+  if is_typed('n') or (game.visit.crossing.is_won() and ui.is_pressed(:enter)) { game.next_room() }
   if is_typed('p') { game.previous_room() }
   if is_typed('h') { game.shows_hint = not game.shows_hint }
 }
@@ -84,8 +84,8 @@ fn draw(edit screen: Frame, game: App) {
 
 fn draw_game(edit stage: Frame, game: App) {
   draw_header(edit stage, game)
-  ahead = Forecast.new(game.crossing)
-  rings = game.ripple_radius.map(radius => ripples.after_turn(game.crossing, radius)) else []
+  ahead = Forecast.new(game.visit.crossing)
+  rings = game.ripple_radius.map(radius => ripples.after_turn(game.visit.crossing, radius)) else []
   hall = hall_view.draw(ahead, rings)
   stage.put_frame((stage_columns - hall.columns) / 2, hall_top + (hall_rows - hall.rows) / 2, hall)
   stage.put_frame(0, strip_top, strip_view.draw(ahead, stage_columns))
@@ -99,23 +99,23 @@ fn put_paragraph(edit frame: Frame, left: Int, top: Int, columns: Size, text: Ru
 
 fn draw_header(edit stage: Frame, game: App) {
   stage.put(1, 0, "Room {game.number}  ", ink(palette.mist))
-  stage.append(game.puzzle.title, bold(palette.gold))
-  score = "turn {game.crossing.turn()} · par {game.puzzle.par()}"
+  stage.append(game.visit.puzzle.title, bold(palette.gold))
+  score = "turn {game.visit.crossing.turn()} · par {game.visit.puzzle.par()}"
   stage.put(stage_columns - 1 - tui.display_width(score), 0, score, ink(palette.mist))
 }
 
 fn message(game: App) -> Run {
-  if game.crossing.is_won() {
-    turns = game.crossing.turn()
-    outcome = "Crossed in {turns} turns, {verdict(turns - game.puzzle.par())}"
+  if game.visit.crossing.is_won() {
+    turns = game.visit.crossing.turn()
+    outcome = "Crossed in {turns} turns, {verdict(turns - game.visit.puzzle.par())}"
     return Run { text: "{outcome} Press Enter for the next room.", style: bold(palette.mint) }
   }
 
-  if game.shows_hint and game.puzzle.hint(game.crossing.walk) is some(hint) {
+  if game.shows_hint and game.visit.puzzle.hint(game.visit.crossing.walk) is some(hint) {
     return Run { text: "Hint: {hint_text(hint)} Press h to hide hints.", style: ink(palette.white) }
   }
 
-  Run { text: game.puzzle.advice, style: ink(palette.mist) }
+  Run { text: game.visit.puzzle.advice, style: ink(palette.mist) }
 }
 
 fn hint_text(hint: Hint) -> Text {

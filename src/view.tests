@@ -23,7 +23,7 @@ fn type_in(
   (game, screen)
 }
 
-fn walk_after(keys: Str) -> List<Move> { type_in(1, keys).0.crossing.walk }
+fn walk_after(keys: Str) -> List<Move> { type_in(1, keys).0.visit.crossing.walk }
 
 fn screen_after(number: RoomNumber, keys: Str) -> Text { type_in(number, keys).1 }
 
@@ -195,14 +195,14 @@ test "h shows and hides hints" {
 test "following the hints crosses a room from wherever the player has wandered" {
   var game = App.new(2027, each(1..=8))
   for move in read_walk(each("", "→→↓←·↑↑→→→→→")) { game.play(move) }
-  while game.puzzle.hint(game.crossing.walk) is some(hint) {
+  while game.visit.puzzle.hint(game.visit.crossing.walk) is some(hint) {
     match hint {
       :play(move) => game.play(move)
       :undo(count) => for _ in 0..count { game.undo() }
     }
   }
 
-  expect game.crossing.is_won()
+  expect game.visit.crossing.is_won()
 }
 
 test "the help covers the game, and nobody moves behind it" {
@@ -218,7 +218,8 @@ test "any keys leave a game that its walk accounts for" (choices: List<u8>) {
     events = session.active_events()
     session.send_event(events[choice % events.size])
     _ = render(edit session, edit game)
-    expect game.crossing == Crossing.after_walk(game.puzzle.room, game.crossing.walk)
+    expect game.visit.crossing
+      == Crossing.after_walk(game.visit.puzzle.room, game.visit.crossing.walk)
   }
 }
 
@@ -241,10 +242,12 @@ test "no key but undo loses a walk, in any room" (presses: List<Press>) {
     edit history = histories.get_or_insert(number, [[]])
     for move in read_walk(press.arrows) {
       walk = copy history[history.size - 1]
-      if not Crossing.after_walk(game.puzzle.room, walk).is_won() { history.push(walk + [move]) }
+      if not Crossing.after_walk(game.visit.puzzle.room, walk).is_won() {
+        history.push(walk + [move])
+      }
     }
 
-    shown = Crossing.after_walk(game.puzzle.room, history[history.size - 1])
+    shown = Crossing.after_walk(game.visit.puzzle.room, history[history.size - 1])
     match press {
       :down | :right | :across_room_1 => {}
       :undo => history.truncate(max(history.size - 1, 1))
@@ -257,8 +260,8 @@ test "no key but undo loses a walk, in any room" (presses: List<Press>) {
     session.send_keys(press.keys)
     _ = render(edit session, edit game)
     expect game.number == number
-    expect game.crossing
-      == Crossing.after_walk(game.puzzle.room, histories.get(number)?.last() else [])
+    expect game.visit.crossing
+      == Crossing.after_walk(game.visit.puzzle.room, histories.get(number)?.last() else [])
   }
 }
 
@@ -274,7 +277,7 @@ test "a chord ripples out and dies away, and then no timer is left running" {
   }
 
   expect frames[0] != frames[1] and frames[8] == frames[9]
-  expect session.next_timeout() is none and game.crossing.turn() == 4
+  expect session.next_timeout() is none and game.visit.crossing.turn() == 4
 }
 
 test "a count of steps that's too wide isn't cut short" {
@@ -311,7 +314,7 @@ fn check_colors(edit game: App) {
 
 test "nothing is drawn in the color of its background, all through the lessons" {
   var game = App.new(2027, each(1..=lessons.count))
-  for move in copy game.puzzle.walk {
+  for move in copy game.visit.puzzle.walk {
     game.play(move)
     check_colors(edit game)
   }
