@@ -25,6 +25,7 @@
 - Figures pass through each other, and may share a tile.
 - A room is crossed when the player reaches the exit. The echoes needn't.
 - There's no limit on turns. Par is the length of the walk that the room was built around, and can sometimes be beaten.
+- Undo takes back a restart as it does a move. On turn 0 it brings back the walk that the room's latest restart discarded, even if moves were made and undone since, and goes on back from there. Restarting on turn 0 does nothing.
 - Hints lead along that walk, or back to it, even if the player's own walk could still work.
 - The strip and the trails show what happens if the player opens no more doors. A door that she opens may let through a step that was shown as absorbed.
 - The strip cues a chord that lacks only her note, if she can step onto it on that turn. Her way may pass doors that are open, or that the ruler shows opening before the turn on which she'd step into them.

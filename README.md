@@ -24,7 +24,7 @@ It needs a UTF-8 terminal of at least 80 by 24.
 |-|-|
 | arrows, or `w` `a` `s` `d` | move |
 | Space, or `.` | rest for a turn |
-| `u`, or Backspace | undo |
+| `u`, or Backspace | undo a move, or on turn 0 a restart |
 | `r` | restart the room |
 | `n`, `p` | next room, previous room |
 | `h` | show or hide hints |

@@ -9,9 +9,15 @@ import ./room { Move }
 pub type RoomNumber = Int where it >= 1
 
 // A room, and what the player has done in it.
-pub type Visit { pub readonly puzzle: Puzzle, pub readonly crossing: Crossing }
+pub type Visit {
+  pub readonly puzzle: Puzzle,
+  pub readonly crossing: Crossing,
+  // What each restart discarded, oldest first. They're frozen since every key copies the App.
+  discarded: List<Frozen<Crossing>> = [],
+}
   // The room that's being played is the one that was checked.
   claim @crossing.room == @puzzle.room
+  claim every earlier in @discarded { earlier.room == @puzzle.room }
 
 pub type App {
   // This chooses the generated rooms, which follow the lessons.
@@ -44,7 +50,7 @@ fn first_visit(seed: Int, number: RoomNumber) -> Visit {
 
 // Once the room is crossed, the walk is over.
 pub fn App.play(edit self, move: Move) {
-  claim @is_in_same_room(old self)
+  claim @is_in_same_room(old self) and @visit.discarded == old @visit.discarded
   claim @visit.crossing.walk
     == old @visit.crossing.walk + if (old @visit.crossing).is_won() { [] } else { [move] }
 
@@ -59,19 +65,37 @@ pub fn App.spread_ripples(edit self) {
   if @ripple_radius is some(radius) { @ripple_radius = Radius.of(radius + 1) }
 }
 
+// Takes back the latest move, or on turn 0 the latest restart.
 pub fn App.undo(edit self) {
   claim @is_in_same_room(old self)
-  claim @visit.crossing.walk
-    == (old @visit.crossing.walk)[..max((old @visit.crossing).turn() - 1, 0)]
+  claim if (old @visit.crossing).turn() == 0 and not (old @visit.discarded).is_empty() {
+    @visit.discarded + [Frozen.of(@visit.crossing)] == old @visit.discarded
+  } else {
+    @visit.discarded == old @visit.discarded
+      and @visit.crossing.walk
+        == (old @visit.crossing.walk)[..max((old @visit.crossing).turn() - 1, 0)]
+  }
 
-  @visit.crossing.undo()
+  if @visit.crossing.turn() == 0 and @visit.discarded.pop() is some(earlier) {
+    @visit.crossing = earlier.into_owned()
+  } else {
+    @visit.crossing.undo()
+  }
+
   @ripple_radius = none
 }
 
 pub fn App.restart(edit self) {
   claim @is_in_same_room(old self) and @visit.crossing.walk.is_empty()
+  claim if (old @visit.crossing).turn() == 0 {
+    self == old self
+  } else {
+    @visit.discarded == old @visit.discarded + [Frozen.of(old @visit.crossing)]
+  }
 
-  @visit.crossing = Crossing.new(@visit.puzzle.room)
+  if @visit.crossing.turn() == 0 { return }
+  earlier = replace(edit @visit.crossing, Crossing.new(@visit.puzzle.room))
+  @visit.discarded.push(Frozen.of(earlier))
 }
 
 pub fn App.next_room(edit self) {
