@@ -2,7 +2,6 @@
 
 ## Open questions
 - **Should the strip mark the steps that hang on a shut door?** It shows them like any other, and they change when she opens it. With `--seed 100 --room 10`, after `wwdwdsd`, ½'s step on turn 14 is shown as absorbed, and `s` then lets it through.
-- **Should restarting be undoable?** One press of `r`, `n` or `p` discards the walk for good, and `r` is close to `d`. It could ask first, or `u` could bring the walk back.
 - **Should the keys work while the terminal is too small?** They do, so she can move or lose her walk without seeing it. All but `q` could be ignored until the game fits.
 - **Should a terminal with 16 colors get a palette of its own?** It gets the nearest colors, which make the walls and the advice dark blue on black. Setting `NO_COLOR=1` avoids that.
 - **Should the notes be heard?** SPEC.md asks for a terminal program, and a terminal can't play a chord without running another program. So notes are shown and not played.
@@ -16,6 +15,7 @@
 5. The strip tells me the truth about what my echoes will do.
 6. Undo puts everything back exactly as it was.
 7. If the strip cues a note, some walk takes me onto it on that turn, unless a door opens when the ruler didn't say that it would.
+8. Until I quit, restarting or changing rooms never loses a walk for good: undo, or going back to the room, brings it back exactly as it was.
 
 ## Other rules
 - A rest is a move too. It takes a turn, and the echoes repeat it.
@@ -32,4 +32,4 @@
 - A turn has at most one cue. If she could open several doors on it, the cue is for the first of them on the way to the exit.
 - On the ruler, a turn's number is left out where it would run into a door's ♫.
 - Generated rooms get harder from room 6 to room 19, and then the harder kinds repeat with new halls. They include dim chimes that no door needs.
-- Changing rooms discards the walk.
+- Until the player quits, each room keeps its walk and all that can be undone in it, so a crossed room stays crossed. Undo never changes rooms. Changing rooms hides the hints.

@@ -26,7 +26,7 @@ It needs a UTF-8 terminal of at least 80 by 24.
 | Space, or `.` | rest for a turn |
 | `u`, or Backspace | undo a move, or on turn 0 a restart |
 | `r` | restart the room |
-| `n`, `p` | next room, previous room |
+| `n`, `p` | next room, previous room. Each keeps its walk until you quit |
 | `h` | show or hide hints |
 | `?` | the rules, and what the marks mean |
 | `q` | quit, and print the options that lead back to this room |
@@ -37,7 +37,9 @@ It needs a UTF-8 terminal of at least 80 by 24.
 - A door opens exactly when figures step onto all its notes in one turn, and no later move shuts it.
 - A figure whose turn it is moves one tile the way that its move points, unless it rests or a wall or a shut door absorbs the move. Nobody else moves.
 - The step on record for a turn is what happened on it: the move, the note, and whether it was absorbed.
-- Undoing a move puts everything back as it was, except that the ripples stop.
+- Undoing a move puts everything back as it was, except that the ripples stop. So does undoing a restart.
+- A restart keeps the walk that it discards, and no move or undone move touches it. On turn 0, undo brings back the latest of those walks exactly.
+- Changing rooms keeps each room's walk and all that can be undone in it. Moving, undoing and restarting never change rooms, or touch another room.
 
 **Proved,** of the forecast that the strip and the trails are drawn from (src/forecast.stet):
 - It has every move that you've made, for each figure, on the turn on which that figure performs it.

@@ -24,6 +24,8 @@ pub type App {
   pub readonly seed: Int,
   pub readonly number: RoomNumber,
   pub readonly visit: Visit,
+  // The other rooms that she has been in, as she left them.
+  elsewhere: Map<RoomNumber, Frozen<Visit>> = Map(),
   // How far the latest turn's ripples have spread. It's none once they've died away.
   pub readonly ripple_radius: Radius? = none,
   pub shows_hint: Bool = false,
@@ -99,15 +101,43 @@ pub fn App.restart(edit self) {
 }
 
 pub fn App.next_room(edit self) {
-  if @number < Int.max_value() { self = App.new(@seed, @number + 1) }
+  claim @number == min(old @number + 1, Int.max_value()) and @keeps_every_room(old self)
+
+  if @number < Int.max_value() { @go_to(@number + 1) }
 }
 
 pub fn App.previous_room(edit self) {
-  if @number > 1 { self = App.new(@seed, @number - 1) }
+  claim @number == max(old @number - 1, 1) and @keeps_every_room(old self)
+
+  if @number > 1 { @go_to(@number - 1) }
 }
 
+fn App.go_to(edit self, number: RoomNumber) {
+  require number != @number
+  claim @number == number and @keeps_every_room(old self)
+
+  next = @elsewhere.swap_remove(number)?.into_owned() else first_visit(@seed, number)
+  @elsewhere[@number] = Frozen.of(replace(edit @visit, next))
+  (@number, @ripple_radius, @shows_hint) = (number, none, false)
+}
+
+// Whether she's in the same room, and all the others are untouched.
 spec fn App.is_in_same_room(self, before: App) -> Bool {
-  @seed == before.seed and @number == before.number and @visit.puzzle == before.visit.puzzle
+  @seed == before.seed
+    and @number == before.number
+    and @visit.puzzle == before.visit.puzzle
+    and identical(@elsewhere, before.elsewhere)
+}
+
+// Whether each room that she had been in still has its walk, and all that can be undone in it.
+spec fn App.keeps_every_room(self, before: App) -> Bool {
+  @seed == before.seed and every number: RoomNumber {
+    if before.visit_to(number) is some(kept) { @visit_to(number) == kept }
+  }
+}
+
+spec fn App.visit_to(self, number: RoomNumber) -> Visit? {
+  if number == @number { @visit } else { @elsewhere.get(number)?.value }
 }
 
 // Undoing a move puts back the whole sitting, except that the ripples stop.
@@ -133,7 +163,7 @@ fn restarted_and_undone(take game: App) -> App {
 // A room is as it was left.
 fn left_and_returned(take game: App) -> App {
   require game.number < Int.max_value()
-  claim result.number == (old game).number and result.visit.crossing == (old game).visit.crossing
+  claim result.number == (old game).number and result.visit == (old game).visit
 
   game.next_room()
   game.previous_room()

@@ -97,7 +97,8 @@ test "n and p change rooms" {
 
 test "generated rooms follow the lessons, and are the same on a second visit" {
   expect screen_after(5, "n").contains("Room 6  Canon in")
-  expect screen_after(6, "ddnp") == screen_after(6, "")
+  expect screen_after(5, "nddnpr") == screen_after(6, "")
+  expect screen_after(6, "ddnp") == screen_after(6, "dd")
 }
 
 test "the largest hall fits on the screen with the strip" {
