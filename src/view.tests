@@ -112,6 +112,17 @@ test "a small terminal asks for more room" {
   expect type_in(1, "", (80, 23)).1.contains("at least 80 by 24")
 }
 
+test "keys that are pressed while the terminal is too small are never played" {
+  var game = App.new(2027, 1), session = ui.Session.new((80, 24))
+  for (size, keys) in [((80, 24), "dd"), ((60, 20), "dnurh?"), ((80, 24), "")] {
+    session.resize(size)
+    session.send_keys(keys)
+    _ = render(edit session, edit game)
+  }
+
+  expect render(edit session, edit game) == screen_after(1, "dd")
+}
+
 test "it draws on a terminal of any size" (columns: u8, rows: u8) {
   _ = type_in(1, "d", (columns, rows))
 }
