@@ -25,6 +25,18 @@ test "Ctrl-C isn't a success" {
   expect main() == 130
 }
 
+test "only q and Ctrl-C work while the terminal is too small" {
+  run_as_written()
+  (key, exit_code) = each(("q", 0), ("\x03", 130))
+  Terminal.after(1s, 60, 20)
+  Signals.after(1s, :winch)
+  Stdin.after(2s, "n\x1a")  // The second is Ctrl-Z.
+  Stdin.after(3s, key)
+  expect main() == exit_code and Stdout.out.contains("Please")
+  expect Terminal.set_input_mode.calls.size == 2  // It wasn't handed back in between.
+  expect Stdout.out.ends_with("--room 1\n")
+}
+
 test "the terminal is put back after SIGTERM" {
   run_as_written()  // If the signal were lost, the program would rightly keep running.
   Signals.after(1s, :term)

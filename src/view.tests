@@ -123,6 +123,38 @@ test "keys that are pressed while the terminal is too small are never played" {
   expect render(edit session, edit game) == screen_after(1, "dd")
 }
 
+test "whenever the notice is up, no key changes anything, then or later" {
+  size = each((79, 24), (80, 23), (200, 5), (20, 60), (1, 1), (0, 0))
+  var game = App.new(2027, 1), session = ui.Session.new((80, 24))
+  session.send_keys(each("", "dsrdd", "dd?", first_room_keys))
+  _ = render(edit session, edit game)
+  (before, events) = (copy game, session.active_events())
+  expect not events.is_empty()
+
+  // These are all the keys that the game was listening for.
+  session.resize(size)
+  for event in events.filter(event => event != :key(:char('q'), :plain)) {
+    session.send_event(event)
+    _ = render(edit session, edit game)
+    expect game == before and not session.has_quit()
+  }
+
+  session.resize((80, 24))
+  _ = render(edit session, edit game)
+  expect game == before
+}
+
+test "keys work just when the game is shown, and q works at any size" (columns: u8, rows: u8) {
+  var game = App.new(2027, 1), session = ui.Session.new((columns, rows))
+  session.send_keys("d")
+  is_shown = render(edit session, edit game).contains("Duet")
+  expect is_shown == (columns >= 80 and rows >= 24)
+    and is_shown == (game.visit.crossing.turn() == 1)
+  session.send_keys("q")
+  _ = render(edit session, edit game)
+  expect session.has_quit()
+}
+
 test "it draws on a terminal of any size" (columns: u8, rows: u8) {
   _ = type_in(1, "d", (columns, rows))
 }
