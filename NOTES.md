@@ -2,7 +2,6 @@
 
 ## Open questions
 - **Should the strip mark the steps that hang on a shut door?** It shows them like any other, and they change when she opens it. With `--seed 100 --room 10`, after `wwdwdsd`, ½'s step on turn 14 is shown as absorbed, and `s` then lets it through.
-- **Should the keys work while the terminal is too small?** They do, so she can move or lose her walk without seeing it. All but `q` could be ignored until the game fits.
 - **Should a terminal with 16 colors get a palette of its own?** It gets the nearest colors, which make the walls and the advice dark blue on black. Setting `NO_COLOR=1` avoids that.
 - **Should the notes be heard?** SPEC.md asks for a terminal program, and a terminal can't play a chord without running another program. So notes are shown and not played.
 - **Should progress be saved?** SPEC.md doesn't ask for it, so no file is written, and any room can be visited at any time.

@@ -14,7 +14,7 @@ The strip under the hall shows each echo's pending steps, under the turns on whi
 Five lessons come first, and then generated rooms without end. Notes are shown and not heard.
 
 ## Playing
-It needs a UTF-8 terminal of at least 80 by 24.
+It needs a UTF-8 terminal of at least 80 by 24. While it's smaller, every key but `q` and Ctrl-C is ignored.
 
     stet build
     tmp/main                      # from the first lesson

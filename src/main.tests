@@ -30,10 +30,10 @@ test "only q and Ctrl-C work while the terminal is too small" {
   (key, exit_code) = each(("q", 0), ("\x03", 130))
   Terminal.after(1s, 60, 20)
   Signals.after(1s, :winch)
-  Stdin.after(2s, "n\x1a")  // The second is Ctrl-Z.
+  Stdin.after(2s, "n\x1a")  // Ctrl-Z would put the terminal back an extra time.
   Stdin.after(3s, key)
   expect main() == exit_code and Stdout.out.contains("Please")
-  expect Terminal.set_input_mode.calls.size == 2  // It wasn't handed back in between.
+  expect Terminal.set_input_mode.calls.count(call => call.args.mode is :normal) == 1
   expect Stdout.out.ends_with("--room 1\n")
 }
 

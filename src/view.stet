@@ -40,12 +40,34 @@ const key_help = [
 
 // This runs again after every key or timer, so it changes the state only inside a handler.
 pub fn show(edit game: App) {
-  ui.canvas((edit frame) => draw(edit frame, game))
+  ui.with_size((columns, rows) => {
+    if columns >= stage_columns and rows >= stage_rows {
+      show_game(edit game)
+    } else {
+      show_notice()
+    }
+  })
+
   if game.ripple_radius is not none and ui.every("ripples", ripples.frame_time) {
     game.spread_ripples()
   }
 
   if is_typed('q') { ui.quit() }
+}
+
+// She can't see what a key would do, so all are dropped but those that quit.
+fn show_notice() {
+  ui.canvas((edit frame) => {
+    request =
+      "Please make the terminal at least {stage_columns} by {stage_rows}, or press q to quit."
+    put_paragraph(edit frame, 0, 0, frame.columns, Run { text: request })
+  })
+
+  ui.intercept_keys(event => event is not (:key(:char('q'), :plain) | :key(:char('c'), :ctrl)))
+}
+
+fn show_game(edit game: App) {
+  ui.canvas((edit frame) => draw(edit frame, game))
   if is_typed('?') { game.shows_help = not game.shows_help }
 
   if not game.shows_help {
@@ -70,12 +92,6 @@ fn handle_game_keys(edit game: App) {
 fn is_typed(letter: Char) -> Bool { ui.is_pressed(:char(letter)) }
 
 fn draw(edit screen: Frame, game: App) {
-  if screen.columns < stage_columns or screen.rows < stage_rows {
-    request =
-      "Please make the terminal at least {stage_columns} by {stage_rows}, or press q to quit."
-    return put_paragraph(edit screen, 0, 0, screen.columns, Run { text: request })
-  }
-
   var stage = blank(stage_columns, stage_rows)
   if game.shows_help { help_view.draw(edit stage) } else { draw_game(edit stage, game) }
   screen.put_frame(0, 0, blank(screen.columns, screen.rows))
