@@ -5,6 +5,7 @@ import ./app { RoomNumber }
 import ./crossing { Crossing }
 import ./lessons
 import ./notation { read_walk }
+import ./room { Figure }
 
 fn render(edit session: ui.Session, edit game: App) -> Text {
   session.render((edit provider) => with ui.View = edit provider { show(edit game) }).text()
@@ -210,6 +211,34 @@ test "or if the ruler shows the door opening in time" {
   expect cues_after(17, "wwdd", seed: 8).has((16, 'C'))
   expect strip_after(17, "ddwwadads", seed: 8)[0].contains(" 16♫")
   expect cues_after(17, "ddwwadads", seed: 8) == [(12, 'B')]
+}
+
+// The two characters that a figure's lane has for that turn.
+fn mark_after(number: RoomNumber, keys: Str, seed: Int, figure: Figure, turn: Int) -> Text {
+  column = 5 + 2 * (turn - max(1, keys.size - 5))
+  lane = strip_after(number, keys, seed)[1 + Int(figure)].char_list()
+  "{lane[column]}{lane[column + 1]}"
+}
+
+test "a pending step shows ║ if it hangs on a shut door, and × if it meets a wall" {
+  (keys, figure, turn, mark) = each(
+    ("wwdwdsd", Figure.half, 14, "→║"),
+    ("wwdwdsd", Figure.half, 8, "↑×"),
+    ("wwdwdsd", Figure.quarter, 28, "→║"),
+    ("wwdwdsds", Figure.half, 14, "→ "),
+    ("wwdwdsds", Figure.half, 16, "↓×"),
+    ("wwdwdsds", Figure.quarter, 28, "→║"),
+  )
+
+  expect mark_after(10, keys, 100, figure, turn) == mark
+}
+
+test "the help explains ║" {
+  help = screen_after(1, "?").words().list().join(" ")
+  expect help.contains(
+    "→║ A step that a shut door would absorb. That door may open first, and the rest of the lane may then change."
+  )
+  expect help.contains("8♫ A door opens on this turn. Press Enter to go back.")
 }
 
 test "the strip marks the turn on which a door opened" {
