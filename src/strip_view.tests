@@ -2,7 +2,7 @@
 import ./crossing { Crossing }
 import ./model { Performed, Scene }
 import ./notation { read_room, read_walk }
-import ./room { Move }
+import ./room { Move, Room }
 import ./samples { Sample }
 
 table arrow(move: Move) -> Str {
@@ -32,7 +32,7 @@ fn expected_ruler(scenes: [Scene], now: Size) -> Text {
   ruler
 }
 
-fn expected_lane(scenes: [Scene], now: Size, figure: Size, cues: [Cue]) -> Text {
+fn expected_lane(hall: Room, scenes: [Scene], now: Size, figure: Size, cues: [Cue]) -> Text {
   var lane = "  {["@", "½", "¼"][figure]}  "
 
   // The figure's steps, counted from the start of the walk. The first `now` are the player's moves.
@@ -49,7 +49,10 @@ fn expected_lane(scenes: [Scene], now: Size, figure: Size, cues: [Cue]) -> Text 
       if figure == 0 and not marks.is_empty() {
         marks.join("")
       } else if step is some(taken) {
-        if count <= now { step_text(taken) } else if count == now + 1 { "□ " } else { "_ " }
+        before = scenes[turn - 1]
+        meets_a_door = before.is_shut(hall, model.neighbor(before.spots[figure], taken.move))
+        text = if turn > now and meets_a_door { "{arrow(taken.move)}║" } else { step_text(taken) }
+        if count <= now { text } else if count == now + 1 { "□ " } else { "_ " }
       } else {
         "  "
       }
@@ -77,7 +80,7 @@ fn check_strip(sample: Sample) {
   lines = draw(ahead, 80).text().split('\n').map(line => "{line.trim_end()}")
   expect lines[0] == expected_ruler(scenes, now)
   for figure in 0..3 {
-    expect lines[1 + figure] == expected_lane(scenes, now, figure, cues)
+    expect lines[1 + figure] == expected_lane(sample.hall, scenes, now, figure, cues)
   }
 
   expect lines[4].trim() == if ahead.now.is_won() { "" } else { expected_caption(now, cues) }
@@ -89,6 +92,28 @@ test "the ruler, the lanes and the caption are right, all through the lessons" {
 
 test "and in a crowded room, where the echoes open doors by themselves" (seed: Int) {
   for sample in samples.crowded_walks(seed) { check_strip(sample) }
+}
+
+// Checks the strip on each turn of the walk against what the rest of the walk brings about.
+fn check_certainty(sample: Sample) {
+  scenes = model.play_out(sample.hall, sample.walk)
+  for now in 0..sample.walk.size {
+    ahead = Forecast.new(Crossing.after_walk(sample.hall, sample.walk[..now]))
+    lanes = draw(ahead, 80).text().lines()[1..4].map(line => line.pad_end(200).char_list())
+    for at, turn in visible_turns(now) {
+      marks = lanes.map(lane => "{lane[5 + 2 * at]}{lane[6 + 2 * at]}")
+      if turn > sample.walk.size or marks.any(mark => mark.ends_with("║")) { break }
+      for figure, mark in marks {
+        if Move.all.any(move => mark.starts_with(arrow(move))) {
+          expect scenes[turn].steps[figure].map(step => step_text(step)) == mark
+        }
+      }
+    }
+  }
+}
+
+test "whatever she does next, each step happens as it's shown, up to the first ║" (seed: Int) {
+  for sample in samples.crowded_walks(seed).last_items(2) { check_certainty(sample) }
 }
 
 test "the ruler marks a door that the echoes are going to open" {
