@@ -1,7 +1,6 @@
 # Notes
 
 ## Open questions
-- **Should the strip mark the steps that hang on a shut door?** It shows them like any other, and they change when she opens it. With `--seed 100 --room 10`, after `wwdwdsd`, ½'s step on turn 14 is shown as absorbed, and `s` then lets it through.
 - **Should a terminal with 16 colors get a palette of its own?** It gets the nearest colors, which make the walls and the advice dark blue on black. Setting `NO_COLOR=1` avoids that.
 - **Should the notes be heard?** SPEC.md asks for a terminal program, and a terminal can't play a chord without running another program. So notes are shown and not played.
 - **Should progress be saved?** SPEC.md doesn't ask for it, so no file is written, and any room can be visited at any time.
@@ -26,7 +25,8 @@
 - There's no limit on turns. Par is the length of the walk that the room was built around, and can sometimes be beaten.
 - Undo takes back a restart as it does a move. On turn 0 it brings back the walk that the room's latest restart discarded, even if moves were made and undone since, and goes on back from there. Restarting on turn 0 does nothing.
 - Hints lead along that walk, or back to it, even if the player's own walk could still work.
-- The strip and the trails show what happens if the player opens no more doors. A door that she opens may let through a step that was shown as absorbed.
+- The strip and the trails show what happens if the player opens no more doors.
+- A pending step that a shut door would absorb shows ║, even if the door can't open in time. A step into a wall shows ×, as does any absorbed step on a turn that's been played. If the door opens first, later steps may change, in the other echo's lane too.
 - The strip cues a chord that lacks only her note, if she can step onto it on that turn. Her way may pass doors that are open, or that the ruler shows opening before the turn on which she'd step into them.
 - A turn has at most one cue. If she could open several doors on it, the cue is for the first of them on the way to the exit.
 - On the ruler, a turn's number is left out where it would run into a door's ♫.

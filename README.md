@@ -11,6 +11,8 @@ The strip under the hall shows each echo's pending steps, under the turns on whi
   ¼        ↓       →E      ↑       →       □
 ```
 
+`×` marks a step that's absorbed. `║` marks one that a shut door would absorb, so the rest of that lane may change if the door opens first.
+
 Five lessons come first, and then generated rooms without end. Notes are shown and not heard.
 
 ## Playing
@@ -57,7 +59,7 @@ A lesson that failed would stop the build, and a generated room would panic befo
 The proofs are about calls that return. They don't rule out a panic, and they stop short of the screen.
 
 **Only tested:**
-- What's drawn. The hall's doors, chimes, figures and trails, and the strip's ruler, lanes and caption, are compared with a plain model of the rules (src/model.tests), on every turn of the lessons and on random walks in a crowded room. Of the colors, it's only checked that nothing is drawn in the color of its background once the ripples have died away.
+- What's drawn. The hall's doors, chimes, figures and trails, and the strip's ruler, lanes and caption, are compared with a plain model of the rules (src/model.tests), on every turn of the lessons and on random walks in a crowded room. Those walks also check that each step happens as it's shown, up to the first `║`. Of the colors, it's only checked that nothing is drawn in the color of its background once the ripples have died away.
 - That no cue is missing, and that a turn's cue is for the first door that you could open on it. The cues are compared with a search of the model's walks, and played out.
 - That the generator always comes up with a room, and that its doors open on the turns that the advice names.
 - The keys, the rest of the screen, and putting the terminal back.

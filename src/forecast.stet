@@ -45,6 +45,14 @@ pub fn Forecast.step_on(self, turn: Size, figure: Figure) -> Step? {
   if turn > @now.turn() * figure.period { none } else { @later.step_on(turn, figure) }
 }
 
+// Whether the figure's step on that turn is still to come, and a shut door would absorb it.
+pub fn Forecast.hangs_on_a_door(self, turn: Size, figure: Figure) -> Bool {
+  turn > @now.turn()
+    and @step_on(turn, figure) is some(step)
+    and step.was_absorbed()
+    and @now.room.tile(step.from.after(step.move)) is not :wall
+}
+
 // Lists the cues up to `last_turn`, soonest first. It leaves out a note that she can't reach in
 // time.
 pub fn Forecast.cues(self, last_turn: Size) -> List<Cue> {

@@ -25,6 +25,8 @@ const in_the_hall: List<Entry> = [
 const in_the_strip: List<Entry> = [
   ("→G", bold(note_color(:g)), "A step that sounds a note. Each column is one turn."),
   ("→×", bold(palette.mist), "A step that a wall absorbs."),
+  ("→║", bold(palette.mist), "A step that a shut door would absorb. That door may open first,"),
+  ("", bold(palette.mist), "and the rest of the lane may then change."),
   ("□", bold(palette.mist), "Where your next move will go."),
   ("?G", badge(note_color(:g)), "Step onto this note on this turn to complete a chord."),
   ("8♫", badge(palette.gold), "A door opens on this turn."),
@@ -35,7 +37,7 @@ pub fn draw(edit stage: Frame) {
   for row, line in rules { stage.put(margin, 3 + row, line, ink(palette.mist)) }
   draw_legend(edit stage, 7, "In the hall", in_the_hall)
   draw_legend(edit stage, 14, "In the strip", in_the_strip)
-  stage.put(margin, 22, "Press Enter to go back.", ink(palette.faint))
+  stage.put(margin, 23, "Press Enter to go back.", ink(palette.faint))
 }
 
 fn draw_legend(edit stage: Frame, top: Int, title: Str, entries: [Entry]) {

@@ -67,6 +67,9 @@ fn draw_lane(edit frame: Frame, ahead: Forecast, figure: Figure, first: Size, la
     if ahead.step_on(turn, figure) is some(step) {
       faded = if is_past { paper.mix(color, 55) } else { color }
       draw_step(edit frame, column, row, step, faded, paper)
+      if step.was_absorbed() {
+        frame.append(if ahead.hangs_on_a_door(turn, figure) { "║" } else { "×" }, ink(faded, paper))
+      }
     } else if turn == coming_turn * figure.period {
       frame.put(column, row, "□", bold(color, paper))  // The player's next move will go here.
     } else if turn % figure.period == 0 {
@@ -85,7 +88,6 @@ fn draw_lane(edit frame: Frame, ahead: Forecast, figure: Figure, first: Size, la
 fn draw_step(edit frame: Frame, column: Int, row: Int, step: Step, color: Rgb, paper: Rgb) {
   frame.put(column, row, step.move.arrow, bold(color, paper))
   if step.note is some(note) { frame.append(note.letter, bold(note_color(note), paper)) }
-  if step.was_absorbed() { frame.append("×", ink(color, paper)) }
 }
 
 fn draw_caption(edit frame: Frame, turn: Size, cue: Cue?) {
