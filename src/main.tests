@@ -2,6 +2,7 @@
 import sockets { FakeSignals }
 import system { FakeEnv, FakeLog, FakeStdin, FakeStdout }
 import unix { FakeTerminal }
+import extra/tui { Run }
 
 with Env = FakeEnv.new(),
   Log = FakeLog.new(),
@@ -61,4 +62,26 @@ test "it starts where the options say, and says how to come back" {
 test "there's no room 0" {
   Env.arguments = ["--room", "0"]
   expect main() == 2 and Terminal.mode is :normal
+}
+
+// Types the keys in room 1, and returns the text that's then on the screen, with its colors.
+fn runs_after(keys: Str) -> List<Run> {
+  Stdin.after(1s, keys)
+  Stdin.after(3s, "q")
+  expect main() == 0
+
+  // The game's screen is gone once the terminal has been put back.
+  (drawn, _) = Stdout.out.cut_bytes("\x1b[?1049l")
+  var screen = tui.Pane.new(80, 24, 0)
+  _ = screen.push(drawn)
+  screen.frame(0).runs().flat_map(row => row.filter(run => not run.text.is_blank()))
+}
+
+test "with TERM=xterm or linux, nothing is dark blue on black, and the sentences are light gray" {
+  run_as_written()
+  Env.vars["TERM"] = each("xterm", "linux")
+  (keys, words) = each(("", "Try walking right."), ("?", "Reach the exit."))
+  runs = runs_after(keys)
+  expect not runs.any(run => run.style.color is :blue and run.style.background is :black)
+  expect runs.first_where(run => run.text.contains(words))?.style.color == :white
 }
