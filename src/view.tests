@@ -6,6 +6,7 @@ import ./crossing { Crossing }
 import ./lessons
 import ./notation { read_walk }
 import ./room { Figure }
+import ./sight { Seen }
 
 fn render(edit session: ui.Session, edit game: App) -> Text {
   session.render((edit provider) => with ui.View = edit provider { show(edit game) }).text()
@@ -379,13 +380,38 @@ test "a step that's about to be absorbed shows its × on a terminal with 16 colo
 fn check_colors(edit game: App) {
   while game.ripple_radius is not none { game.spread_ripples() }
   var session = ui.Session.new((80, 24))
-  rows = session.render((edit provider) => with ui.View = edit provider { show(edit game) }).runs()
+  frame = session.render((edit provider) => with ui.View = edit provider { show(edit game) })
+  rows = frame.runs()
   for support in [ColorSupport.ansi16, :ansi256, :true_color] {
     expect rows.flat_map(row => row.filter(run => vanishes(run, support))).is_empty()
   }
+
+  check_16_colors(game, sight.look_at(frame, :ansi16))
 }
 
-test "nothing is drawn in the color of its background, all through the lessons" {
+// Whether it's a part of the advice, the key line or one of the help's sentences.
+fn is_plain_text(game: App, seen: Seen) -> Bool {
+  if game.shows_help {
+    return seen.text.trim().ends_with(".") or seen.text.words().count() > 4
+  }
+
+  seen.row == stage_rows - 1 or (seen.row >= message_top and not game.visit.crossing.is_won())
+}
+
+fn check_16_colors(game: App, screen: [Seen]) {
+  expect screen.filter(seen => seen.ink is :blue and seen.paper is :black).is_empty()
+  expect screen.count(seen => is_plain_text(game, seen)) > 10
+  for seen in screen {
+    // These are light gray, white and gray.
+    if is_plain_text(game, seen) {
+      expect seen.ink is :white | :numbered(15) and seen.paper is :black
+    }
+
+    if seen.text.contains("█") { expect seen.ink == :numbered(8) }
+  }
+}
+
+test "nothing is drawn in a color that can't be read, all through the lessons" {
   var game = App.new(2027, each(1..=lessons.count))
   for move in copy game.visit.puzzle.walk {
     game.play(move)
@@ -394,6 +420,15 @@ test "nothing is drawn in the color of its background, all through the lessons" 
 
   game.shows_help = true
   check_colors(edit game)
+}
+
+test "nor in the generated rooms, which have dim chimes" {
+  var game = App.new(2027, each(6, 18))
+  check_colors(edit game)
+  for move in copy game.visit.puzzle.walk {
+    game.play(move)
+    check_colors(edit game)
+  }
 }
 
 test "nor on any walk, with the hints on" (walk: List<Move>, lesson: u8) {
