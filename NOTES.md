@@ -1,7 +1,6 @@
 # Notes
 
 ## Open questions
-- **Should a terminal with 16 colors get a palette of its own?** It gets the nearest colors, which make the walls and the advice dark blue on black. Setting `NO_COLOR=1` avoids that.
 - **Should the notes be heard?** SPEC.md asks for a terminal program, and a terminal can't play a chord without running another program. So notes are shown and not played.
 - **Should progress be saved?** SPEC.md doesn't ask for it, so no file is written, and any room can be visited at any time.
 
@@ -30,5 +29,6 @@
 - The strip cues a chord that lacks only her note, if she can step onto it on that turn. Her way may pass doors that are open, or that the ruler shows opening before the turn on which she'd step into them.
 - A turn has at most one cue. If she could open several doors on it, the cue is for the first of them on the way to the exit.
 - On the ruler, a turn's number is left out where it would run into a door's ♫.
+- With 16 colors, nothing is dark blue on black, ripples aside. The advice, the key line, the ruler, the dim chimes and the help's sentences are light gray, and the walls are gray.
 - Generated rooms get harder from room 6 to room 19, and then the harder kinds repeat with new halls. They include dim chimes that no door needs.
 - Until the player quits, each room keeps its walk and all that can be undone in it, so a crossed room stays crossed. Undo never changes rooms. Changing rooms hides the hints.

@@ -6,6 +6,7 @@ pub data Rgb { red: u8, green: u8, blue: u8 }
 
 pub const night = rgb(16, 16, 28)
 pub const stone = rgb(74, 70, 104)
+pub const slate = stone.mix(faint, 50)
 pub const faint = rgb(104, 102, 134)
 pub const mist = rgb(176, 174, 200)
 pub const white = rgb(255, 255, 255)
@@ -64,6 +65,25 @@ pub fn blank(columns: Size, rows: Size) -> Frame {
   var frame = Frame.new((columns, rows))
   for row in 0..rows { frame.put(0, row, " ".repeat(columns), ink(mist)) }
   frame
+}
+
+const gray: Color = :numbered(8)
+const light_gray: Color = :white
+
+// The nearest of a terminal's 16 colors to each of these is dark blue, which hardly shows on black.
+const stand_ins = [(stone, gray), (slate, gray), (faint, light_gray), (mist, light_gray)]
+
+pub fn adapt_to_16_colors(edit frame: Frame) {
+  var rows = frame.runs()
+  for row, edit runs in rows {
+    for edit run in runs {
+      for (color, stand_in) in stand_ins {
+        if run.style.color == color.on_terminal() { run.style.color = stand_in }
+      }
+    }
+
+    frame.put_row(0, row, runs)
+  }
 }
 
 fn Rgb.on_terminal(self) -> Color { :rgb(@red, @green, @blue) }

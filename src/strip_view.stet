@@ -73,7 +73,7 @@ fn draw_lane(edit frame: Frame, ahead: Forecast, figure: Figure, first: Size, la
     } else if turn == coming_turn * figure.period {
       frame.put(column, row, "□", bold(color, paper))  // The player's next move will go here.
     } else if turn % figure.period == 0 {
-      frame.put(column, row, "_", ink(palette.stone.mix(palette.faint, 50), paper))
+      frame.put(column, row, "_", ink(palette.slate, paper))
     }
   }
 

@@ -1,4 +1,5 @@
 // What the screen shows, and what each key does.
+import colors { ColorSupport }
 import extra/term_ui as ui
 import extra/tui { Frame, Key, Run }
 import ./app { App }
@@ -39,10 +40,10 @@ const key_help = [
 ]
 
 // This runs again after every key or timer, so it changes the state only inside a handler.
-pub fn show(edit game: App) {
+pub fn show(edit game: App, support: ColorSupport) {
   ui.with_size((columns, rows) => {
     if columns >= stage_columns and rows >= stage_rows {
-      show_game(edit game)
+      show_game(edit game, support)
     } else {
       show_notice()
     }
@@ -66,8 +67,8 @@ fn show_notice() {
   ui.intercept_keys(event => event is not (:key(:char('q'), :plain) | :key(:char('c'), :ctrl)))
 }
 
-fn show_game(edit game: App) {
-  ui.canvas((edit frame) => draw(edit frame, game))
+fn show_game(edit game: App, support: ColorSupport) {
+  ui.canvas((edit frame) => draw(edit frame, game, support))
   if is_typed('?') { game.shows_help = not game.shows_help }
 
   if not game.shows_help {
@@ -91,11 +92,12 @@ fn handle_game_keys(edit game: App) {
 
 fn is_typed(letter: Char) -> Bool { ui.is_pressed(:char(letter)) }
 
-fn draw(edit screen: Frame, game: App) {
+fn draw(edit screen: Frame, game: App, support: ColorSupport) {
   var stage = blank(stage_columns, stage_rows)
   if game.shows_help { help_view.draw(edit stage) } else { draw_game(edit stage, game) }
   screen.put_frame(0, 0, blank(screen.columns, screen.rows))
   screen.put_frame((screen.columns - stage_columns) / 2, (screen.rows - stage_rows) / 2, stage)
+  if support is :ansi16 { palette.adapt_to_16_colors(edit screen) }
 }
 
 fn draw_game(edit stage: Frame, game: App) {

@@ -1,5 +1,4 @@
 // A Session runs the view with no terminal.
-import colors { ColorSupport }
 import extra/tui { Style }
 import ./app { RoomNumber }
 import ./crossing { Crossing }
@@ -8,8 +7,12 @@ import ./notation { read_walk }
 import ./room { Figure }
 import ./sight { Seen }
 
+fn paint(edit session: ui.Session, edit game: App, support: ColorSupport = :true_color) -> Frame {
+  session.render((edit provider) => with ui.View = edit provider { show(edit game, support) })
+}
+
 fn render(edit session: ui.Session, edit game: App) -> Text {
-  session.render((edit provider) => with ui.View = edit provider { show(edit game) }).text()
+  paint(edit session, edit game).text()
 }
 
 // Returns the state and the screen after these keys are typed in a room.
@@ -344,9 +347,7 @@ test "a chord ripples out and dies away, and then no timer is left running" {
   session.send_keys("dddd")
   var frames = List<List<List<Run>>>()
   for _ in 0..10 {
-    frames.push(
-      session.render((edit provider) => with ui.View = edit provider { show(edit game) }).runs()
-    )
+    frames.push(paint(edit session, edit game).runs())
     session.advance(ripples.frame_time)
   }
 
@@ -371,7 +372,7 @@ fn vanishes(run: Run, support: ColorSupport) -> Bool {
 test "a step that's about to be absorbed shows its × on a terminal with 16 colors" {
   var game = App.new(2027, 3), session = ui.Session.new((80, 24))
   session.send_keys("sss")
-  rows = session.render((edit provider) => with ui.View = edit provider { show(edit game) }).runs()
+  rows = paint(edit session, edit game, :ansi16).runs()
   crosses = rows[strip_top + 2].filter(run => run.text.contains("×"))
   expect crosses.size == 3 and not crosses.any(run => vanishes(run, :ansi16))
 }
@@ -380,13 +381,11 @@ test "a step that's about to be absorbed shows its × on a terminal with 16 colo
 fn check_colors(edit game: App) {
   while game.ripple_radius is not none { game.spread_ripples() }
   var session = ui.Session.new((80, 24))
-  frame = session.render((edit provider) => with ui.View = edit provider { show(edit game) })
-  rows = frame.runs()
   for support in [ColorSupport.ansi16, :ansi256, :true_color] {
-    expect rows.flat_map(row => row.filter(run => vanishes(run, support))).is_empty()
+    frame = paint(edit session, edit game, support)
+    expect frame.runs().flat_map(row => row.filter(run => vanishes(run, support))).is_empty()
+    if support is :ansi16 { check_16_colors(game, sight.look_at(frame, support)) }
   }
-
-  check_16_colors(game, sight.look_at(frame, :ansi16))
 }
 
 // Whether it's a part of the advice, the key line or one of the help's sentences.
