@@ -13,6 +13,7 @@
 6. Undo puts everything back exactly as it was.
 7. If the strip cues a note, some walk takes me onto it on that turn, unless a door opens when the ruler didn't say that it would.
 8. Until I quit, restarting or changing rooms never loses a walk for good: undo, or going back to the room, brings it back exactly as it was.
+9. I can read the advice.
 
 ## Other rules
 - A rest is a move too. It takes a turn, and the echoes repeat it.

@@ -23,3 +23,26 @@ pub fn look_at(frame: Frame, support: ColorSupport) -> List<Seen> {
 
   seen
 }
+
+// The ratio by which WCAG measures contrast. It's 1 for a color on itself, and 21 for white on
+// black.
+pub fn Seen.contrast(self) -> F64 {
+  (ink, paper) = (luminance(@ink) + 0.05, luminance(@paper) + 0.05)
+  max(ink, paper) / min(ink, paper)
+}
+
+fn luminance(color: Color) -> F64 {
+  light = channels(color).map(level => colors.srgb_to_linear(F64(level) / 255.0))
+  0.2126 * light[0] + 0.7152 * light[1] + 0.0722 * light[2]
+}
+
+// Terminals disagree about the first 16 colors, so those can't be measured.
+fn channels(color: Color) -> [Int; 3] {
+  cube = [0, 95, 135, 175, 215, 255]
+  match color {
+    :rgb(red, green, blue) => [Int(red), Int(green), Int(blue)]
+    :numbered(n) if n >= 232 => [8 + 10 * (Int(n) - 232); 3]
+    :numbered(n) if n >= 16 => [cube[(n - 16) / 36], cube[(n - 16) / 6 % 6], cube[(n - 16) % 6]]
+    else => panic("{color} depends on the terminal")
+  }
+}

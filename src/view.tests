@@ -384,8 +384,29 @@ fn check_colors(edit game: App) {
   for support in [ColorSupport.ansi16, :ansi256, :true_color] {
     frame = paint(edit session, edit game, support)
     expect frame.runs().flat_map(row => row.filter(run => vanishes(run, support))).is_empty()
-    if support is :ansi16 { check_16_colors(game, sight.look_at(frame, support)) }
+    screen = sight.look_at(frame, support)
+    if support is :ansi16 {
+      check_16_colors(game, screen)
+    } else {
+      expect screen.filter(seen => seen.contrast() < least_contrast(game, seen)).is_empty()
+    }
   }
+}
+
+// WCAG asks for 4.5 for sentences, and 3 for labels and marks. What's meant to recede may have
+// less.
+fn least_contrast(game: App, seen: Seen) -> F64 {
+  marks = seen.text.char_list().filter(mark => mark != ' ')
+  if seen.row == stage_rows - 1 { return 3.0 }
+  if game.shows_help or seen.row < hall_top or seen.row >= message_top { return 4.5 }
+  if seen.row >= strip_top {
+    return if marks.all(mark => mark == '_') { 2.0 } else { 3.0 }
+  }
+
+  // A trail is faint while the chime under it rings. The strip has the same colors, and checks
+  // them.
+  if marks.all(mark => mark is '•' | '½' | '¼') { return 1.0 }
+  if marks.any(mark => mark is 'A'..='Z') { 2.5 } else { 1.5 }
 }
 
 // Whether it's a part of the advice, the key line or one of the help's sentences.
@@ -435,4 +456,12 @@ test "nor on any walk, with the hints on" (walk: List<Move>, lesson: u8) {
   game.shows_hint = true
   for move in walk.first_items(30) { game.play(move) }
   check_colors(edit game)
+}
+
+test "all of a room's advice is on the screen, and stands out from its background" {
+  var game = App.new(2027, each(1..=lessons.count + 1)), session = ui.Session.new((80, 24))
+  support = each(ColorSupport.ansi256, ColorSupport.true_color)
+  screen = sight.look_at(paint(edit session, edit game, support), support)
+  legible = screen.filter(seen => seen.contrast() >= 4.5).map(seen => "{seen.text.trim()}")
+  expect legible.join(" ").contains(game.visit.puzzle.advice)
 }
