@@ -1,8 +1,7 @@
 # Notes
 
 ## Open questions
-- **Should the notes be heard?** SPEC.md asks for a terminal program, and a terminal can't play a chord without running another program. So notes are shown and not played.
-- **Should progress be saved?** SPEC.md doesn't ask for it, so no file is written, and any room can be visited at any time.
+None.
 
 ## Rules that must always hold
 1. My echoes perform my moves in order, one every second or fourth turn, and never skip one.
@@ -31,5 +30,6 @@
 - A turn has at most one cue. If she could open several doors on it, the cue is for the first of them on the way to the exit.
 - On the ruler, a turn's number is left out where it would run into a door's ♫.
 - With 16 colors, nothing is dark blue on black, ripples aside. The advice, the key line, the ruler, the dim chimes and the help's sentences are light gray, and the walls are gray.
+- No file is written, so nothing is kept after quitting. Any room can be visited at any time.
 - Generated rooms get harder from room 6 to room 19, and then the harder kinds repeat with new halls. They include dim chimes that no door needs.
 - Until the player quits, each room keeps its walk and all that can be undone in it, so a crossed room stays crossed. Undo never changes rooms. Changing rooms hides the hints.
