@@ -42,6 +42,22 @@ fn main() {
 
   terminal.add("u".bytes)
   wait_for(terminal, edit screen, "turn 1999 · par")
+
+  // Bury that walk under a thousand restarts, leave the room, and then come back and dig it out.
+  for batch in 1..=10 {
+    terminal.add("{"rw".repeat(100)}{"w".repeat(batch)}".bytes)
+    wait_for(terminal, edit screen, "turn {batch + 1} · par")
+  }
+
+  terminal.add("p".repeat(17).bytes)
+  wait_for(terminal, edit screen, "Crossed in 9 turns")
+  terminal.add("n".repeat(17).bytes)
+  wait_for(terminal, edit screen, "Room 18  Fugue")
+  for batch in reverse 1..=10 {
+    terminal.add("u".repeat(200 + batch).bytes)
+    wait_for(terminal, edit screen, "turn {if batch == 1 { 1999 } else { batch }} · par")
+  }
+
   terminal.add("q".bytes)
 
   // Read to the end, since it can't end while the terminal's buffer is full.
