@@ -83,5 +83,6 @@ test "with TERM=xterm or linux, nothing is dark blue on black, and the sentences
   (keys, words) = each(("", "Try walking right."), ("?", "Reach the exit."))
   runs = runs_after(keys)
   expect not runs.any(run => run.style.color is :blue and run.style.background is :black)
+  expect not Stdout.out.contains("34;40m")  // Not even a space is.
   expect runs.first_where(run => run.text.contains(words))?.style.color == :white
 }

@@ -82,6 +82,8 @@ pub fn adapt_to_16_colors(edit frame: Frame) {
       }
     }
 
+    // The runs leave out the spaces at the end of the row.
+    frame.put(0, row, " ".repeat(frame.columns), Style { ..ink(mist), color: light_gray })
     frame.put_row(0, row, runs)
   }
 }
