@@ -22,7 +22,6 @@ None.
 - Figures pass through each other, and may share a tile.
 - A room is crossed when the player reaches the exit. The echoes needn't.
 - There's no limit on turns. Par is the length of the walk that the room was built around, and can sometimes be beaten.
-- Undo takes back a restart as it does a move. On turn 0 it brings back the walk that the room's latest restart discarded, even if moves were made and undone since, and goes on back from there. Restarting on turn 0 does nothing.
 - Hints lead along that walk, or back to it, even if the player's own walk could still work.
 - The strip and the trails show what happens if the player opens no more doors.
 - A pending step that a shut door would absorb shows ║, even if the door can't open in time. A step into a wall shows ×, as does any absorbed step on a turn that's been played. If the door opens first, later steps may change, in the other echo's lane too.
@@ -32,4 +31,5 @@ None.
 - With 16 colors, nothing is dark blue on black, ripples aside. The advice, the key line, the ruler, the dim chimes and the help's sentences are light gray, and the walls are gray.
 - No file is written, so nothing is kept after quitting. Any room can be visited at any time.
 - Generated rooms get harder from room 6 to room 19, and then the harder kinds repeat with new halls. They include dim chimes that no door needs.
+- Undo takes back a restart as it does a move. On turn 0 it brings back the walk that the room's latest restart discarded, even if moves were made and undone since, and goes on back from there. Restarting on turn 0 does nothing.
 - Until the player quits, each room keeps its walk and all that can be undone in it, so a crossed room stays crossed. Undo never changes rooms. Changing rooms hides the hints.

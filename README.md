@@ -11,7 +11,7 @@ The strip under the hall shows each echo's pending steps, under the turns on whi
   ¼        ↓       →E      ↑       →       □
 ```
 
-`×` marks a step that's absorbed. `║` marks one that a shut door would absorb, so the rest of that lane may change if the door opens first.
+`×` marks a step that's absorbed. `║` marks one that a shut door would absorb, so the rest of that lane may change if the door opens first. `?` cues a note that you can reach on that turn.
 
 Five lessons come first, and then generated rooms without end. Notes are shown and not heard.
 
@@ -47,7 +47,7 @@ It needs a UTF-8 terminal of at least 80 by 24. While it's smaller, every key bu
 - It has every move that you've made, for each figure, on the turn on which that figure performs it.
 - Whatever you do next, those steps happen as forecast, and the doors that it expects open on their turns. That holds until a door opens on a turn that it didn't expect, which always takes a note from a move that you had yet to make.
 - Until then, if you step onto a cued note on the cued turn, a door opens on that turn.
-- Some walk takes you onto each cued note on its turn, unless a door opens on the way that the forecast didn't expect.
+- Some walk takes you onto each cued note on its turn, unless a door opens on the way that the forecast didn't expect. This supposes that you aren't standing in a wall.
 - No turn has more than one cue.
 
 **Checked whenever a room is made,** whether it's a lesson or generated (src/puzzle.stet):
@@ -63,4 +63,4 @@ The proofs are about calls that return. They don't rule out a panic, and they st
 - The colors, once the ripples have died away. Nothing is drawn in the color of its background. With 16 colors nothing is dark blue on black, sentences are light gray or white, and walls are gray. With more, the advice, the hints and the help have a contrast of at least 4.5 to 1, and the rest has lower floors, except for the echoes' trails.
 - That no cue is missing, and that a turn's cue is for the first door that you could open on it. The cues are compared with a search of the model's walks, and played out.
 - That the generator always comes up with a room, and that its doors open on the turns that the advice names.
-- The keys, the rest of the screen, and putting the terminal back.
+- The keys, ignoring them in a small terminal, the rest of the screen, and putting the terminal back.
