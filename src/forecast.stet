@@ -100,6 +100,7 @@ fn Forecast.can_reach(self, cue: Cue) -> Bool {
   var spots = Set.of([@now.spot(:lead)])
   proof starts_where_she_stands(self, spots)
   for turn in @now.turn() + 1..cue.turn {
+    // These are just the spots that she can be on as the turn begins.
     invariant @are_all_within_reach(spots, turn - 1)
 
     landings = @steps_from(spots, turn)

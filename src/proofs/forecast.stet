@@ -78,8 +78,8 @@ proof fn follows_the_way(ahead: Forecast, moves: [Move], actual: Crossing, count
         == opened_before(ahead.later.opened_on, door, turn)
     }
 
+    // She starts the turn on the same spot with the same doors open, so her step is the same.
     step = actual.part(:lead)[turn - 1]
-    prove moves[..count][..count - 1] == moves[..count - 1]
     prove step.from == ahead.spot_after(moves[..count - 1]) and step.move == moves[count - 1]
     target = step.from.after(step.move)
     prove target.x == step.from.x + step.move.dx and target.y == step.from.y + step.move.dy

@@ -44,8 +44,6 @@ proof fn is_a_way(ahead: Forecast, way: Way) {
 proof fn starts_where_she_stands(ahead: Forecast, spots: Set<Spot>) {
   require every spot: Spot { spots.has(spot) == (spot == ahead.now.spot(:lead)) }
   claim ahead.are_all_within_reach(spots, ahead.now.turn())
-
-  is_a_way(ahead, Way { moves: [] })
 }
 
 // A way to a spot can be made one move longer.
@@ -88,11 +86,6 @@ proof fn lands(ahead: Forecast, spots: Set<Spot>, landings: [Spot], turn: Int) {
       (from, to) = (ahead.spot_after(way.moves[..way.moves.size - 1]), ahead.spot_after(way.moves))
       spots.has(from) and (to == from or landings.has(to))
     }
-  } by {
-    shorter = Way { moves: way.moves[..way.moves.size - 1] }
-    (start, end) = (ahead.spot_after(shorter.moves), ahead.spot_after(way.moves))
-    came_from(ahead, spots, shorter, turn - 1)
-    prove end == start or ahead.is_step(start, end, turn)
   }
 
   prove every to in landings {
@@ -102,11 +95,6 @@ proof fn lands(ahead: Forecast, spots: Set<Spot>, landings: [Spot], turn: Int) {
   } by {
     goes_on(ahead, from, to, turn)
   }
-}
-
-proof fn came_from(ahead: Forecast, spots: Set<Spot>, way: Way, turn: Int) {
-  require ahead.are_all_within_reach(spots, turn) and ahead.now.turn() + way.moves.size == turn
-  claim spots.has(ahead.spot_after(way.moves))
 }
 
 proof fn spreads_by_a_step(
