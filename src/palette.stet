@@ -6,8 +6,8 @@ pub data Rgb { red: u8, green: u8, blue: u8 }
 
 pub const night = rgb(16, 16, 28)
 pub const stone = rgb(74, 70, 104)
-pub const slate = stone.mix(faint, 50)
 pub const faint = rgb(104, 102, 134)
+pub const slate = stone.mix(faint, 50)
 pub const mist = rgb(176, 174, 200)
 pub const white = rgb(255, 255, 255)
 pub const gold = rgb(255, 208, 96)
