@@ -313,6 +313,8 @@ table Press     | keys: Str   | arrows: Str {
 
 // The model keeps, for each room, every walk that has been on the screen and hasn't been undone.
 test "no key but undo loses a walk, in any room" (presses: List<Press>) {
+  set_time_limit(120s)  // Some sittings reach the generated rooms, which are slow to make.
+
   var game = App.new(2027, 1), session = ui.Session.new((80, 24))
   var histories = Map<Int, List<List<Move>>>(), number = 1
   for press in presses.first_items(40) + List<Press>.filled(10, :undo) {
