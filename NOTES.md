@@ -9,10 +9,13 @@ None.
 3. Nobody walks through a wall or a shut door. It absorbs that figure's move, and the others carry on.
 4. Every room that I'm given can be crossed, and only by opening all its doors.
 5. The strip tells me the truth about what my echoes will do.
-6. Undo puts everything back exactly as it was.
+6. Undo takes back every change exactly: the walk, with any dropped moves, and the shown turn.
 7. If the strip cues a note, some walk takes me onto it on that turn, unless a door opens when the ruler didn't say that it would.
-8. Until I quit, restarting or changing rooms never loses a walk for good: undo, or going back to the room, brings it back exactly as it was.
+8. Until I quit, revising, restarting or changing rooms never loses a walk for good: undo, or going back to the room, brings it back exactly as it was.
 9. I can read the advice.
+10. However I came by a walk, its last turn shows just the hall and the strip that typing its moves afresh would.
+11. Looking at other turns never changes my walk.
+12. Doing as the hints say always crosses the room.
 
 ## Other rules
 - A rest is a move too. It takes a turn, and the echoes repeat it.
@@ -22,7 +25,7 @@ None.
 - Figures pass through each other, and may share a tile.
 - A room is crossed when the player reaches the exit. The echoes needn't.
 - There's no limit on turns. Par is the length of the walk that the room was built around, and can sometimes be beaten.
-- Hints lead along that walk, or back to it, even if the player's own walk could still work.
+- Hints go by the moves up to the shown turn. They lead along that walk, or back to it by rewinding and never by undo, even if the player's own walk could still work.
 - The strip and the trails show what happens if the player opens no more doors.
 - A pending step that a shut door would absorb shows ║, even if the door can't open in time. A step into a wall shows ×, as does any absorbed step on a turn that's been played. If the door opens first, later steps may change, in the other echo's lane too.
 - The strip cues a chord that lacks only her note, if she can step onto it on that turn. Her way may pass doors that are open, or that the ruler shows opening before the turn on which she'd step into them.
@@ -31,5 +34,9 @@ None.
 - With 16 colors, nothing is dark blue on black, ripples aside. The advice, the key line, the ruler, the dim chimes and the help's sentences are light gray, and the walls are gray.
 - No file is written, so nothing is kept after quitting. Any room can be visited at any time.
 - Generated rooms get harder from room 6 to room 19, and then the harder kinds repeat with new halls. They include dim chimes that no door needs.
-- Undo takes back a restart as it does a move. On turn 0 it brings back the walk that the room's latest restart discarded, even if moves were made and undone since, and goes on back from there. Restarting on turn 0 does nothing.
-- Until the player quits, each room keeps its walk and all that can be undone in it, so a crossed room stays crossed. Undo never changes rooms. Changing rooms hides the hints.
+- While she's rewound, the hall is as it was on the shown turn. The ruler and the lanes have the whole walk's steps, marks and cues, with `_` in place of `□`. Their scrolling and shading follow the shown turn, and the marked move is drawn in reverse.
+- While she's rewound, the room doesn't count as crossed: the advice or the hint is shown, and Enter does nothing.
+- After a revision, the later moves play out afresh. Any that would come after she reaches the exit are dropped.
+- A change is a new move, a revision or a restart. Going to another turn isn't one, and nor is typing the marked move again, or restarting an empty walk.
+- A new move or a replaced one sets off ripples. Going to another turn, inserting, deleting and undoing stop them.
+- Until the player quits, each room keeps its walk, its shown turn and all that can be undone in it, so a crossed room stays crossed. Undo never changes rooms. Changing rooms hides the hints.
