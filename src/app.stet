@@ -8,16 +8,21 @@ import ./room { Move }
 
 pub type RoomNumber = Int where it >= 1
 
+// A walk that has been set aside. Only its moves are kept, since a whole Crossing is far larger.
+data Draft { walk: List<Move> }
+
+// What undo needs to know of a change. A draft is frozen since every key copies the App.
+type Change = added_move | replaced(Frozen<Draft>)
+
 // A room, and what the player has done in it.
 pub type Visit {
   pub readonly puzzle: Puzzle,
   pub readonly crossing: Crossing,
-  // What each restart discarded, oldest first. They're frozen since every key copies the App.
-  discarded: List<Frozen<Crossing>> = [],
+  // The changes that haven't been undone, oldest first.
+  changes: List<Change> = [],
 }
   // The room that's being played is the one that was checked.
   claim @crossing.room == @puzzle.room
-  claim every earlier in @discarded { earlier.room == @puzzle.room }
 
 pub type App {
   // This chooses the generated rooms, which follow the lessons.
@@ -52,12 +57,13 @@ fn first_visit(seed: Int, number: RoomNumber) -> Visit {
 
 // Once the room is crossed, the walk is over.
 pub fn App.play(edit self, move: Move) {
-  claim @is_in_same_room(old self) and @visit.discarded == old @visit.discarded
+  claim @is_in_same_room(old self)
   claim @visit.crossing.walk
     == old @visit.crossing.walk + if (old @visit.crossing).is_won() { [] } else { [move] }
 
   if @visit.crossing.is_won() { return }
   @visit.crossing.advance(move)
+  @visit.changes.push(:added_move)
   @ripple_radius = 1
 }
 
@@ -67,21 +73,21 @@ pub fn App.spread_ripples(edit self) {
   if @ripple_radius is some(radius) { @ripple_radius = Radius.of(radius + 1) }
 }
 
-// Takes back the latest move, or on turn 0 the latest restart.
+// Takes back the room's latest change, if there is one.
 pub fn App.undo(edit self) {
   claim @is_in_same_room(old self)
-  claim if (old @visit.crossing).turn() == 0 and not (old @visit.discarded).is_empty() {
-    @visit.discarded + [Frozen.of(@visit.crossing)] == old @visit.discarded
-  } else {
-    @visit.discarded == old @visit.discarded
-      and @visit.crossing.walk
-        == (old @visit.crossing.walk)[..max((old @visit.crossing).turn() - 1, 0)]
+  claim @visit.changes == (old @visit.changes)[..max((old @visit.changes).size - 1, 0)]
+  claim match (old @visit.changes).last() {
+    none => @visit == old @visit
+    some(:added_move) =>
+      @visit.crossing.walk == (old @visit.crossing.walk)[..max((old @visit.crossing).turn() - 1, 0)]
+    some(:replaced(draft)) => @visit.crossing.walk == draft.walk
   }
 
-  if @visit.crossing.turn() == 0 and @visit.discarded.pop() is some(earlier) {
-    @visit.crossing = earlier.into_owned()
-  } else {
-    @visit.crossing.undo()
+  match @visit.changes.pop() {
+    none => {}
+    some(:added_move) => @visit.crossing.undo()
+    some(:replaced(draft)) => @visit.crossing = Crossing.after_walk(@visit.puzzle.room, draft.walk)
   }
 
   @ripple_radius = none
@@ -92,12 +98,12 @@ pub fn App.restart(edit self) {
   claim if (old @visit.crossing).turn() == 0 {
     self == old self
   } else {
-    @visit.discarded == old @visit.discarded + [Frozen.of(old @visit.crossing)]
+    @visit.sets_aside(old @visit)
   }
 
   if @visit.crossing.turn() == 0 { return }
-  earlier = replace(edit @visit.crossing, Crossing.new(@visit.puzzle.room))
-  @visit.discarded.push(Frozen.of(earlier))
+  @visit.changes.push(:replaced(Frozen.of(Draft { walk: @visit.crossing.walk })))
+  @visit.crossing = Crossing.new(@visit.puzzle.room)
 }
 
 pub fn App.next_room(edit self) {
@@ -119,6 +125,13 @@ fn App.go_to(edit self, number: RoomNumber) {
   next = @elsewhere.swap_remove(number)?.into_owned() else first_visit(@seed, number)
   @elsewhere[@number] = Frozen.of(replace(edit @visit, next))
   (@number, @ripple_radius, @shows_hint) = (number, none, false)
+}
+
+// Whether there's just one more change than before, and it holds the walk as it was.
+spec fn Visit.sets_aside(self, before: Visit) -> Bool {
+  @changes.last() is some(:replaced(draft))
+    and draft.walk == before.crossing.walk
+    and @changes[..@changes.size - 1] == before.changes
 }
 
 // Whether she's in the same room, and all the others are untouched.
