@@ -9,7 +9,8 @@ import ./room { Move }
 pub type RoomNumber = Int where it >= 1
 
 // A walk that has been set aside. Only its moves are kept, since a whole Crossing is far larger.
-data Draft { walk: List<Move> }
+type Draft { walk: List<Move>, shown_turn: Size }
+  claim @shown_turn <= @walk.size
 
 // What undo needs to know of a change. A draft is frozen since every key copies the App.
 type Change = added_move | replaced(Frozen<Draft>)
@@ -17,12 +18,34 @@ type Change = added_move | replaced(Frozen<Draft>)
 // A room, and what the player has done in it.
 pub type Visit {
   pub readonly puzzle: Puzzle,
+  // The whole walk, whichever turn is shown.
   pub readonly crossing: Crossing,
+  pub readonly shown_turn: Size = 0,
   // The changes that haven't been undone, oldest first.
   changes: List<Change> = [],
 }
   // The room that's being played is the one that was checked.
   claim @crossing.room == @puzzle.room
+  claim @shown_turn <= @crossing.turn()
+
+pub fn Visit.is_rewound(self) -> Bool { @shown_turn < @crossing.turn() }
+
+// A walk that reaches the exit only counts on its last turn.
+pub fn Visit.is_crossed(self) -> Bool { @crossing.is_won() and not @is_rewound() }
+
+pub fn Visit.shown_moves(self) -> [Move] { @crossing.walk[..@shown_turn] }
+
+// How things stood on the shown turn.
+pub fn Visit.shown_crossing(self) -> Crossing {
+  claim result.room == @puzzle.room and result.walk == @crossing.walk[..@shown_turn]
+
+  Crossing.after_walk(@puzzle.room, @shown_moves())
+}
+
+// Starts a change that undo will take back by bringing back the walk as it is now.
+fn Visit.set_aside(edit self) {
+  @changes.push(:replaced(Frozen.of(Draft { walk: @crossing.walk, shown_turn: @shown_turn })))
+}
 
 pub type App {
   // This chooses the generated rooms, which follow the lessons.
@@ -59,12 +82,27 @@ fn first_visit(seed: Int, number: RoomNumber) -> Visit {
 pub fn App.play(edit self, move: Move) {
   claim @is_in_same_room(old self)
   claim @visit.crossing.walk
-    == old @visit.crossing.walk + if (old @visit.crossing).is_won() { [] } else { [move] }
+    == old @visit.crossing.walk
+      + if (old @visit.crossing).is_won() or (old @visit).is_rewound() { [] } else { [move] }
 
-  if @visit.crossing.is_won() { return }
+  if @visit.crossing.is_won() or @visit.is_rewound() { return }
   @visit.crossing.advance(move)
+  @visit.shown_turn += 1
   @visit.changes.push(:added_move)
   @ripple_radius = 1
+}
+
+// Does nothing if the walk has no such turn.
+pub fn App.show_turn(edit self, turn: Int) {
+  // Looking changes neither the walk nor what can be undone.
+  claim @is_in_same_room(old self)
+  claim @visit.crossing == old @visit.crossing and @visit.changes == old @visit.changes
+  claim @visit.shown_turn
+    == if 0 <= turn <= @visit.crossing.turn() { turn } else { old @visit.shown_turn }
+
+  if 0 <= turn <= @visit.crossing.turn() and turn != @visit.shown_turn {
+    (@visit.shown_turn, @ripple_radius) = (turn, none)
+  }
 }
 
 pub fn App.spread_ripples(edit self) {
@@ -73,21 +111,29 @@ pub fn App.spread_ripples(edit self) {
   if @ripple_radius is some(radius) { @ripple_radius = Radius.of(radius + 1) }
 }
 
-// Takes back the room's latest change, if there is one.
+// Takes back the room's latest change, if there is one, whichever turn is shown.
 pub fn App.undo(edit self) {
   claim @is_in_same_room(old self)
   claim @visit.changes == (old @visit.changes)[..max((old @visit.changes).size - 1, 0)]
   claim match (old @visit.changes).last() {
     none => @visit == old @visit
-    some(:added_move) =>
-      @visit.crossing.walk == (old @visit.crossing.walk)[..max((old @visit.crossing).turn() - 1, 0)]
-    some(:replaced(draft)) => @visit.crossing.walk == draft.walk
+    some(:added_move) => not @visit.is_rewound()
+      and @visit.crossing.walk
+        == (old @visit.crossing.walk)[..max((old @visit.crossing).turn() - 1, 0)]
+    some(:replaced(draft)) =>
+      @visit.crossing.walk == draft.walk and @visit.shown_turn == draft.shown_turn
   }
 
   match @visit.changes.pop() {
     none => {}
-    some(:added_move) => @visit.crossing.undo()
-    some(:replaced(draft)) => @visit.crossing = Crossing.after_walk(@visit.puzzle.room, draft.walk)
+    some(:added_move) => {
+      @visit.crossing.undo()
+      @visit.shown_turn = @visit.crossing.turn()
+    }
+    some(:replaced(draft)) => {
+      @visit.crossing = Crossing.after_walk(@visit.puzzle.room, draft.walk)
+      @visit.shown_turn = draft.shown_turn
+    }
   }
 
   @ripple_radius = none
@@ -102,8 +148,8 @@ pub fn App.restart(edit self) {
   }
 
   if @visit.crossing.turn() == 0 { return }
-  @visit.changes.push(:replaced(Frozen.of(Draft { walk: @visit.crossing.walk })))
-  @visit.crossing = Crossing.new(@visit.puzzle.room)
+  @visit.set_aside()
+  (@visit.crossing, @visit.shown_turn) = (Crossing.new(@visit.puzzle.room), 0)
 }
 
 pub fn App.next_room(edit self) {
@@ -131,6 +177,7 @@ fn App.go_to(edit self, number: RoomNumber) {
 spec fn Visit.sets_aside(self, before: Visit) -> Bool {
   @changes.last() is some(:replaced(draft))
     and draft.walk == before.crossing.walk
+    and draft.shown_turn == before.shown_turn
     and @changes[..@changes.size - 1] == before.changes
 }
 
@@ -155,7 +202,7 @@ spec fn App.visit_to(self, number: RoomNumber) -> Visit? {
 
 // Undoing a move puts back the whole sitting, except that the ripples stop.
 fn played_and_undone(take game: App, move: Move) -> App {
-  require not game.visit.crossing.is_won()
+  require not game.visit.crossing.is_won() and not game.visit.is_rewound()
   claim result == App { ..old game, ripple_radius: none }
 
   game.play(move)

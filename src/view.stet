@@ -83,9 +83,13 @@ fn handle_game_keys(edit game: App) {
     if ui.is_pressed(key) or is_typed(letter) { game.play(move) }
   }
 
+  if is_typed('[') { game.show_turn(game.visit.shown_turn - 1) }
+  if is_typed(']') { game.show_turn(game.visit.shown_turn + 1) }
+  if is_typed('{') { game.show_turn(0) }
+  if is_typed('}') { game.show_turn(game.visit.crossing.turn()) }
   if is_typed('u') or ui.is_pressed(:backspace) { game.undo() }
   if is_typed('r') { game.restart() }
-  if is_typed('n') or (game.visit.crossing.is_won() and ui.is_pressed(:enter)) { game.next_room() }
+  if is_typed('n') or (game.visit.is_crossed() and ui.is_pressed(:enter)) { game.next_room() }
   if is_typed('p') { game.previous_room() }
   if is_typed('h') { game.shows_hint = not game.shows_hint }
 }
@@ -103,12 +107,21 @@ fn draw(edit screen: Frame, game: App, support: ColorSupport) {
 fn draw_game(edit stage: Frame, game: App) {
   draw_header(edit stage, game)
   ahead = Forecast.new(game.visit.crossing)
-  rings = game.ripple_radius.map(radius => ripples.after_turn(game.visit.crossing, radius)) else []
-  hall = hall_view.draw(ahead, rings)
+  hall = if game.visit.is_rewound() {
+    draw_hall(game, Forecast.new(game.visit.shown_crossing()))
+  } else {
+    draw_hall(game, ahead)
+  }
+
   stage.put_frame((stage_columns - hall.columns) / 2, hall_top + (hall_rows - hall.rows) / 2, hall)
   stage.put_frame(0, strip_top, strip_view.draw(ahead, stage_columns))
   put_paragraph(edit stage, 1, message_top, stage_columns - 2, message(game))
   draw_key_help(edit stage)
+}
+
+fn draw_hall(game: App, shown: Forecast) -> Frame {
+  rings = game.ripple_radius.map(radius => ripples.after_turn(shown.now, radius)) else []
+  hall_view.draw(shown, rings)
 }
 
 fn put_paragraph(edit frame: Frame, left: Int, top: Int, columns: Size, text: Run) {
@@ -118,12 +131,13 @@ fn put_paragraph(edit frame: Frame, left: Int, top: Int, columns: Size, text: Ru
 fn draw_header(edit stage: Frame, game: App) {
   stage.put(1, 0, "Room {game.number}  ", ink(palette.mist))
   stage.append(game.visit.puzzle.title, bold(palette.gold))
-  score = "turn {game.visit.crossing.turn()} · par {game.visit.puzzle.par()}"
+  of_all = if game.visit.is_rewound() { " of {game.visit.crossing.turn()}" } else { "" }
+  score = "turn {game.visit.shown_turn}{of_all} · par {game.visit.puzzle.par()}"
   stage.put(stage_columns - 1 - tui.display_width(score), 0, score, ink(palette.mist))
 }
 
 fn message(game: App) -> Run {
-  if game.visit.crossing.is_won() {
+  if game.visit.is_crossed() {
     turns = game.visit.crossing.turn()
     outcome = "Crossed in {turns} turns, {verdict(turns - game.visit.puzzle.par())}"
     return Run { text: "{outcome} Press Enter for the next room.", style: bold(palette.mint) }

@@ -417,7 +417,7 @@ fn is_plain_text(game: App, seen: Seen) -> Bool {
     return seen.text.trim().ends_with(".") or seen.text.words().count() > 4
   }
 
-  seen.row == stage_rows - 1 or (seen.row >= message_top and not game.visit.crossing.is_won())
+  seen.row == stage_rows - 1 or (seen.row >= message_top and not game.visit.is_crossed())
 }
 
 fn check_16_colors(game: App, screen: [Seen]) {
@@ -466,4 +466,57 @@ test "all of a room's advice is on the screen, and stands out from its backgroun
   screen = sight.look_at(paint(edit session, edit game, support), support)
   legible = screen.filter(seen => seen.contrast() >= 4.5).map(seen => "{seen.text.trim()}")
   expect legible.join(" ").contains(game.visit.puzzle.advice)
+}
+
+// What the header says of the turn, such as "turn 2 of 4".
+fn turn_after(number: RoomNumber, keys: Str, seed: Int = 2027) -> Text {
+  (_, screen) = type_in(number, keys, seed: seed)
+  score = screen.cut_text(" turn ").1 else panic("the header has no turn")
+  "turn {score.cut_text(" · par").0}"
+}
+
+fn hall_after(number: RoomNumber, keys: Str) -> Text {
+  screen_after(number, keys).lines()[hall_top..strip_top].join("\n")
+}
+
+test "the brackets and braces go to other turns, and never past either end" {
+  expect screen_after(1, "dddd[[").lines()[0].trim_end().ends_with(" turn 2 of 4 · par 9")
+  expect turn_after(1, "dddd[[]") == "turn 3 of 4"
+  expect turn_after(1, `dddd[[]]{[`) == "turn 0 of 4"
+  expect type_in(1, "dddd]").0 == type_in(1, "dddd").0
+  expect screen_after(1, each("dddd[[]]", "dddd[[]]]", `dddd{}`)) == screen_after(1, "dddd")
+  expect screen_after(1, `[]{}`) == screen_after(1, "")
+}
+
+test "the hall is as it was on the shown turn" {
+  keys = "dsssddwwsddddsddwdd"
+  turn = each(0..=keys.size)
+  expect hall_after(5, keys + "[".repeat(keys.size - turn)) == hall_after(5, keys[..turn])
+}
+
+test "the ripples stop when another turn is shown" {
+  expect type_in(1, "dddd").0.ripple_radius is not none
+  expect type_in(1, "dddd[").0.ripple_radius is none
+}
+
+test "a crossed room has its advice while it's rewound, and Enter does nothing" {
+  screen = screen_after(1, "{first_room_keys}[")
+  expect not screen.contains("Crossed in") and screen.contains("Try walking right.")
+  expect screen_after(1, "{first_room_keys}[\r") == screen
+  expect type_in(1, "{first_room_keys}[]\r").0.number == 2
+}
+
+test "undo takes back the latest move, whichever turn is shown" {
+  expect screen_after(1, each("ddd[u", `ddd{u`, "ddd[]u")) == screen_after(1, "dd")
+}
+
+test "r discards the whole walk from any turn, and undo brings back that turn too" {
+  keys = each("ddd[", `ddd{`)
+  expect screen_after(1, "{keys}r") == screen_after(1, "")
+  expect screen_after(1, "{keys}rru") == screen_after(1, keys)
+}
+
+test "each room keeps its shown turn" {
+  expect turn_after(1, "ddd[nssss[[[p") == "turn 2 of 3"
+  expect turn_after(1, "ddd[nssss[[[pn") == "turn 1 of 4"
 }
