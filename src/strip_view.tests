@@ -32,12 +32,19 @@ fn expected_ruler(scenes: [Scene], now: Size) -> Text {
   ruler
 }
 
-fn expected_lane(hall: Room, scenes: [Scene], now: Size, figure: Size, cues: [Cue]) -> Text {
+fn expected_lane(
+  hall: Room,
+  scenes: [Scene],
+  now: Size,
+  shown: Size,
+  figure: Size,
+  cues: [Cue],
+) -> Text {
   var lane = "  {["@", "½", "¼"][figure]}  "
 
   // The figure's steps, counted from the start of the walk. The first `now` are the player's moves.
   var count = 0
-  turns = visible_turns(now)
+  turns = visible_turns(shown)
   for turn in 1..=turns[turns.size - 1] {
     step = scenes[turn].steps[figure]
     if step is not none { count += 1 }
@@ -52,7 +59,7 @@ fn expected_lane(hall: Room, scenes: [Scene], now: Size, figure: Size, cues: [Cu
         before = scenes[turn - 1]
         meets_a_door = before.is_shut(hall, model.neighbor(before.spots[figure], taken.move))
         text = if turn > now and meets_a_door { "{arrow(taken.move)}║" } else { step_text(taken) }
-        if count <= now { text } else if count == now + 1 { "□ " } else { "_ " }
+        if count <= now { text } else if count == now + 1 and shown == now { "□ " } else { "_ " }
       } else {
         "  "
       }
@@ -70,28 +77,89 @@ fn expected_caption(now: Size, cues: [Cue]) -> Text {
   "A door opens on turn {cue.turn} if you step onto {cue.note.letter} {when}."
 }
 
-fn check_strip(sample: Sample) {
+fn expected_rewound_caption(hall: Room, last_scene: Scene, shown: Size) -> Text {
+  (move, spot) = (shown + 1, last_scene.spots[0])
+  ending = if hall.rows[spot.y][spot.x] is :exit { " The walk reaches the exit." } else { "" }
+  "Move {move} plays on turns {move}, {2 * move} and {4 * move}.{ending}"
+}
+
+// The turns whose steps are drawn in reverse in that lane, once for each of their two columns.
+fn marked_turns(lane: [Run], shown: Size) -> List<Size> {
+  var turns = List<Size>(), column = 0
+  for run in lane {
+    for _ in run.text.chars {
+      is_cue = run.text.contains("?")
+      if run.style.reverse and column >= 5 and not is_cue {
+        turns.push(visible_turns(shown)[(column - 5) / 2])
+      }
+
+      column += 1
+    }
+  }
+
+  turns
+}
+
+fn check_strip(sample: Sample, shown: Size) {
   now = sample.walk.size
   scenes = model.play_out_and_rest(sample.hall, sample.walk, 35)
   ahead = Forecast.new(Crossing.after_walk(sample.hall, sample.walk))
 
   // Which cues there should be is tested in forecast.tests.
   cues = ahead.cues(visible_turns(now)[34])
-  lines = draw(ahead, 80).text().split('\n').map(line => "{line.trim_end()}")
-  expect lines[0] == expected_ruler(scenes, now)
-  for figure in 0..3 {
-    expect lines[1 + figure] == expected_lane(sample.hall, scenes, now, figure, cues)
+  frame = draw(ahead, shown, 80)
+  lines = frame.text().split('\n').map(line => "{line.trim_end()}")
+  expect lines[0] == expected_ruler(scenes, shown)
+  for figure, pace in model.paces {
+    expect lines[1 + figure] == expected_lane(sample.hall, scenes, now, shown, figure, cues)
+    marked = (shown + 1) * pace
+    is_in_sight = shown < now and visible_turns(shown).has(marked)
+    expect marked_turns(frame.runs()[1 + figure], shown)
+      == List.filled(if is_in_sight { 2 } else { 0 }, marked)
   }
 
-  expect lines[4].trim() == if ahead.now.is_won() { "" } else { expected_caption(now, cues) }
+  expect lines[4].trim()
+    == if shown < now {
+      expected_rewound_caption(sample.hall, scenes[now], shown)
+    } else if ahead.now.is_won() {
+      ""
+    } else {
+      expected_caption(now, cues)
+    }
 }
 
 test "the ruler, the lanes and the caption are right, all through the lessons" {
-  for sample in samples.lesson_walks() { check_strip(sample) }
+  for sample in samples.lesson_walks() { check_strip(sample, sample.walk.size) }
 }
 
 test "and in a crowded room, where the echoes open doors by themselves" (seed: Int) {
-  for sample in samples.crowded_walks(seed) { check_strip(sample) }
+  for sample in samples.crowded_walks(seed) { check_strip(sample, sample.walk.size) }
+}
+
+test "they show the whole walk from each of its earlier turns, with the next move marked" {
+  for sample in samples.lesson_walks() {
+    for shown in 0..sample.walk.size { check_strip(sample, shown) }
+  }
+}
+
+test "in the crowded room too" (seed: Int, choice: u8) {
+  for sample in samples.crowded_walks(seed)[1..] { check_strip(sample, choice % sample.walk.size) }
+}
+
+test "and on a walk that's longer than the strip" {
+  sample = Sample { hall: read_room(["@.", "hq"], []), walk: read_walk("→↓←↑·".repeat(12)) }
+  for shown in 0..60 { check_strip(sample, shown) }
+}
+
+test "the caption isn't cut short far into a walk that reaches the exit" {
+  walk = List<Move>.filled(10_000, :rest) + [:right]
+  ahead = Forecast.new(Crossing.after_walk(read_room(["@>", "hq"], []), walk))
+  expect draw(ahead, 9999, 80).text().lines()[4].trim()
+    == "Move 10000 plays on turns 10000, 20000 and 40000. The walk reaches the exit."
+}
+
+fn draw_last_turn(crossing: Crossing) -> Text {
+  draw(Forecast.new(crossing), crossing.turn(), 80).text()
 }
 
 // Checks the strip on each turn of the walk against what the rest of the walk brings about.
@@ -99,7 +167,7 @@ fn check_certainty(sample: Sample) {
   scenes = model.play_out(sample.hall, sample.walk)
   for now in 0..sample.walk.size {
     ahead = Forecast.new(Crossing.after_walk(sample.hall, sample.walk[..now]))
-    lanes = draw(ahead, 80).text().lines()[1..4].map(line => line.pad_end(200).char_list())
+    lanes = draw(ahead, now, 80).text().lines()[1..4].map(line => line.pad_end(200).char_list())
     for at, turn in visible_turns(now) {
       marks = lanes.map(lane => "{lane[5 + 2 * at]}{lane[6 + 2 * at]}")
       if turn > sample.walk.size or marks.any(mark => mark.ends_with("║")) { break }
@@ -119,12 +187,12 @@ test "whatever she does next, each step happens as it's shown, up to the first �
 test "the ruler marks a door that the echoes are going to open" {
   crossing = Crossing.after_walk(read_room(["@####", "h.E1.", "qC###"], ["CE"]), read_walk("→→"))
   expect not crossing.is_open(0)
-  expect draw(Forecast.new(crossing), 80).text().starts_with("           4♫      8")
+  expect draw_last_turn(crossing).starts_with("           4♫      8")
 }
 
 test "when two doors each lack a note on one turn, the lane and the caption cue the first door's" {
   hall = read_room(["@C###q", "E.1.2>", "h.G###"], ["CG", "EG"])
-  lines = draw(Forecast.new(Crossing.after_walk(hall, read_walk("→→"))), 80).text().lines()
+  lines = draw_last_turn(Crossing.after_walk(hall, read_walk("→→"))).lines()
   expect lines[4].trim() == "A door opens on turn 4 if you step onto C in exactly 2 moves."
   expect lines[1].starts_with("  @  →C→×□ ?C_ ")
 }
@@ -132,7 +200,7 @@ test "when two doors each lack a note on one turn, the lane and the caption cue 
 test "a door's mark doesn't run into the numbers beside it after turn 1000" {
   walk = List<Move>.filled(1001, :rest) + [:right]
   crossing = Crossing.after_walk(read_room(["@C1", "hq#"], ["C"]), walk)
-  ruler = draw(Forecast.new(crossing), 80).text().lines()[0]
+  ruler = draw_last_turn(crossing).lines()[0]
   expect ruler.words().list()[..2].join(" ") == "1002♫ 1008"
 }
 
@@ -163,7 +231,7 @@ test "however long the walk, each label names its own turn, and each door's turn
   var walk = List<Move>.filled(second_turn, :rest)
   (walk[first_turn - 1], walk[second_turn - 1]) = (:right, :right)
   hall = read_room(["@CE12", "#####", "hq###"], each(["C", "E"], ["E", "C"]))
-  ruler = draw(Forecast.new(Crossing.after_walk(hall, walk)), 80).text().lines()[0]
+  ruler = draw_last_turn(Crossing.after_walk(hall, walk)).lines()[0]
 
   labels = read_ruler(ruler, second_turn)
   for turn in visible_turns(second_turn) {

@@ -114,7 +114,7 @@ fn draw_game(edit stage: Frame, game: App) {
   }
 
   stage.put_frame((stage_columns - hall.columns) / 2, hall_top + (hall_rows - hall.rows) / 2, hall)
-  stage.put_frame(0, strip_top, strip_view.draw(ahead, stage_columns))
+  stage.put_frame(0, strip_top, strip_view.draw(ahead, game.visit.shown_turn, stage_columns))
   put_paragraph(edit stage, 1, message_top, stage_columns - 2, message(game))
   draw_key_help(edit stage)
 }

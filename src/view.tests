@@ -520,3 +520,38 @@ test "each room keeps its shown turn" {
   expect turn_after(1, "ddd[nssss[[[p") == "turn 2 of 3"
   expect turn_after(1, "ddd[nssss[[[pn") == "turn 1 of 4"
 }
+
+test "the strip has the whole walk while the hall has the shown turn" {
+  expect hall_after(1, "dddd[[") == hall_after(1, "dd") and hall_after(1, "dd").contains("╔C═E╗")
+  expect strip_after(1, "dddd[[") == [
+    "           4♫      8       12      16      20      24      28      32",
+    "  @  → → → →C_ _ _ _ _ _ _ _ _ _ _ _ _ _ _ _ _ _ _ _ _ _ _ _ _ _ _ _ _ _ _",
+    "  ½    →   →E  →   →   _   _   _   _   _   _   _   _   _   _   _   _   _",
+    "  ¼        →       →       →       →       _       _       _       _",
+    "     Move 3 plays on turns 3, 6 and 12.",
+  ]
+}
+
+test "the marked move is drawn in reverse, however few colors there are" {
+  support = each(ColorSupport.no_color, :ansi16, :ansi256, :true_color)
+  var game = App.new(2027, 1), session = ui.Session.new((80, 24))
+  session.send_keys("dddd[[")
+  var terminal = tui.Pane.new(80, 24, 0)
+  rows = paint(edit session, edit game, support).runs()
+  _ = terminal.push(rows.map(row => tui.format_runs(row, support)).join("\r\n"))
+  for (lane, label, turn) in [(1, "@", 3), (2, "½", 6), (3, "¼", 12)] {
+    runs = terminal.frame(0).runs()[strip_top + lane]
+    in_reverse =
+      runs.map(run => if run.style.reverse { run.text } else { " ".repeat(run.text.char_count()) })
+    expect in_reverse.join("").trim_end() == "  {label}{" ".repeat(2 * turn)}→"
+  }
+}
+
+test "the colors can be read on each earlier turn too" {
+  var game = App.new(2027, each(1..=lessons.count + 1))
+  for move in copy game.visit.puzzle.walk { game.play(move) }
+  for turn in 0..game.visit.crossing.turn() {
+    game.show_turn(turn)
+    check_colors(edit game)
+  }
+}
