@@ -42,9 +42,10 @@ pub fn Visit.shown_crossing(self) -> Crossing {
   Crossing.after_walk(@puzzle.room, @shown_moves())
 }
 
-// Starts a change that undo will take back by bringing back the walk as it is now.
-fn Visit.set_aside(edit self) {
+// Makes a change: the walk becomes these moves, as far as the exit, and the old one is set aside.
+fn Visit.replace_walk(edit self, moves: [Move], shown_turn: Size) {
   @changes.push(:replaced(Frozen.of(Draft { walk: @crossing.walk, shown_turn: @shown_turn })))
+  (@crossing, @shown_turn) = (Crossing.until_exit(@puzzle.room, moves), shown_turn)
 }
 
 pub type App {
@@ -78,18 +79,48 @@ fn first_visit(seed: Int, number: RoomNumber) -> Visit {
   Visit { puzzle: chosen, crossing: Crossing.new(chosen.room) }
 }
 
-// Once the room is crossed, the walk is over.
+// Adds a move to the walk, or if she's rewound puts it in place of the marked one. Once the room is
+// crossed, the walk is over.
 pub fn App.play(edit self, move: Move) {
   claim @is_in_same_room(old self)
-  claim @visit.crossing.walk
-    == old @visit.crossing.walk
-      + if (old @visit.crossing).is_won() or (old @visit).is_rewound() { [] } else { [move] }
+  claim if not (old @visit).is_rewound() {
+    @visit.crossing.walk
+      == old @visit.crossing.walk + if (old @visit.crossing).is_won() { [] } else { [move] }
+  }
 
-  if @visit.crossing.is_won() or @visit.is_rewound() { return }
-  @visit.crossing.advance(move)
-  @visit.shown_turn += 1
-  @visit.changes.push(:added_move)
+  if @visit.is_crossed() { return }
+  (walk, turn) = (@visit.crossing.walk[..], @visit.shown_turn)
+  match walk.get(turn) {
+    none => {
+      @visit.crossing.advance(move)
+      @visit.shown_turn += 1
+      @visit.changes.push(:added_move)
+    }
+    some(marked) if marked == move => return @show_turn(turn + 1)
+    some(_) => @visit.replace_walk(walk[..turn] + [move] + walk[turn + 1..], turn + 1)
+  }
+
   @ripple_radius = 1
+}
+
+// Puts a rest before the marked move, if there is one.
+pub fn App.insert_rest(edit self) {
+  claim @is_in_same_room(old self)
+
+  if not @visit.is_rewound() { return }
+  (walk, turn) = (@visit.crossing.walk[..], @visit.shown_turn)
+  @visit.replace_walk(walk[..turn] + [Move.rest] + walk[turn..], turn)
+  @ripple_radius = none
+}
+
+// Deletes the marked move, if there is one.
+pub fn App.delete_move(edit self) {
+  claim @is_in_same_room(old self)
+
+  if not @visit.is_rewound() { return }
+  (walk, turn) = (@visit.crossing.walk[..], @visit.shown_turn)
+  @visit.replace_walk(walk[..turn] + walk[turn + 1..], turn)
+  @ripple_radius = none
 }
 
 // Does nothing if the walk has no such turn.
@@ -147,9 +178,7 @@ pub fn App.restart(edit self) {
     @visit.sets_aside(old @visit)
   }
 
-  if @visit.crossing.turn() == 0 { return }
-  @visit.set_aside()
-  (@visit.crossing, @visit.shown_turn) = (Crossing.new(@visit.puzzle.room), 0)
+  if @visit.crossing.turn() > 0 { @visit.replace_walk([], 0) }
 }
 
 pub fn App.next_room(edit self) {

@@ -96,6 +96,20 @@ pub fn Crossing.after_walk(take hall: Room, walk: [Move]) -> Crossing {
   crossing
 }
 
+// The same, but any moves that are left once she reaches the exit are dropped.
+pub fn Crossing.until_exit(take hall: Room, moves: [Move]) -> Crossing {
+  claim result.room == old hall and result.walk.is_prefix_of(moves)
+  claim result.walk == moves or result.is_won()
+
+  var crossing = Crossing.new(hall)
+  for move in moves {
+    if crossing.is_won() { break }
+    crossing.advance(move)
+  }
+
+  crossing
+}
+
 // The latest turn that was played, or 0 before the first.
 pub fn Crossing.turn(self) -> Size { @walk.size }
 

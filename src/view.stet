@@ -87,6 +87,8 @@ fn handle_game_keys(edit game: App) {
   if is_typed(']') { game.show_turn(game.visit.shown_turn + 1) }
   if is_typed('{') { game.show_turn(0) }
   if is_typed('}') { game.show_turn(game.visit.crossing.turn()) }
+  if is_typed('i') { game.insert_rest() }
+  if is_typed('x') { game.delete_move() }
   if is_typed('u') or ui.is_pressed(:backspace) { game.undo() }
   if is_typed('r') { game.restart() }
   if is_typed('n') or (game.visit.is_crossed() and ui.is_pressed(:enter)) { game.next_room() }

@@ -555,3 +555,89 @@ test "the colors can be read on each earlier turn too" {
     check_colors(edit game)
   }
 }
+
+// The walk, written as the keys that would type it.
+fn keys_after(number: RoomNumber, keys: Str) -> Text {
+  type_in(number, keys).0.visit.crossing.walk
+    .map(move => match move {
+      :up => "w"
+      :down => "s"
+      :left => "a"
+      :right => "d"
+      :rest => "."
+    })
+    .join("")
+}
+
+fn standing_after(number: RoomNumber, keys: Str) -> Text {
+  "{keys_after(number, keys)}, {turn_after(number, keys)}"
+}
+
+test "a move replaces the marked one, and the later moves play out afresh" {
+  expect not strip_after(4, "ddwdsddwdddd")[0].contains("♫")
+  keys = `ddwdsddwdddd{s`
+  expect standing_after(4, keys) == "sdwdsddwdddd, turn 1 of 12"
+  expect strip_after(4, keys)[0].contains(" 8♫")
+  expect strip_after(4, keys)[4].trim()
+    == "Move 2 plays on turns 2, 4 and 8. The walk reaches the exit."
+  expect screen_after(4, keys + "\r") == screen_after(4, keys)
+  expect screen_after(4, keys + `}`).contains("Crossed in 12 turns, in perfect time!")
+}
+
+test "the arrows and Space replace it too" {
+  expect standing_after(1, "ddd[[\x1b[B ") == "ds., turn 3"
+}
+
+test "the marked move's own key acts as ]" { expect type_in(1, `dsd{d`).0 == type_in(1, `dsd{]`).0 }
+
+test "i inserts a rest" {
+  expect not strip_after(2, "ddd.addddd")[0].contains("♫")
+  keys = `ddd.addddd{]]]i`
+  expect standing_after(2, keys) == "ddd..addddd, turn 3 of 11"
+  expect strip_after(2, keys)[0].contains(" 6♫")
+  expect screen_after(2, keys + `}`).contains("Crossed in 11 turns")
+}
+
+test "x deletes a move, and undo brings back the moves that were dropped after the exit" {
+  expect not strip_after(1, ".ddddsddddww")[0].contains("♫")
+  expect standing_after(1, `.ddddsddddww{x`) == "ddddsdddd, turn 0 of 9"
+  expect standing_after(1, `.ddddsddddww{xu`) == ".ddddsddddww, turn 0 of 12"
+}
+
+test "a replaced move that reaches the exit crosses the room at once" {
+  expect screen_after(1, "ddddsdddwaa[[[d") == screen_after(1, first_room_keys)
+}
+
+test "i and x do nothing unless she's rewound" {
+  keys = each("", "dddd", "dddd[[]]", first_room_keys)
+  expect type_in(1, "{keys}]ix").0 == type_in(1, keys).0
+}
+
+test "undo goes back through restarts, revisions and moves, each with its shown turn" {
+  expect standing_after(1, `ddd{ds`) == "dsd, turn 2 of 3"
+  for presses, standing in [", turn 0", "dsd, turn 2 of 3", "ddd, turn 1 of 3", "dd, turn 2"] {
+    expect standing_after(1, `ddd{dsr` + "u".repeat(presses)) == standing
+  }
+
+  expect screen_after(1, "d[x") == screen_after(1, "")
+  expect standing_after(1, each("d[xu", "d[xru")) == "d, turn 0 of 1"
+}
+
+test "a crossed room can be revised, and keeps that change while she's away" {
+  keys = "ddddsdddd[[[w"
+  expect standing_after(1, "{keys}np") == "ddddsdwdd, turn 7 of 9"
+  expect strip_after(1, keys)[4].trim() == "Move 8 plays on turns 8, 16 and 32."
+  expect standing_after(1, "{keys}npu") == "ddddsdddd, turn 6 of 9"
+  expect strip_after(1, "{keys}npu")[4].trim()
+    == "Move 7 plays on turns 7, 14 and 28. The walk reaches the exit."
+}
+
+test "the cues and ║ stay while she's rewound, and follow a revision" {
+  keys = `wwdwdsd{`
+  expect turn_after(10, keys, seed: 100) == "turn 0 of 7"
+  strip = strip_after(10, keys, seed: 100)
+  expect strip[1].char_list()[5 + 2 * 7..5 + 2 * 8] == ['?', 'A']
+  expect strip[2].char_list()[5 + 2 * 13..5 + 2 * 14] == ['→', '║']
+  expect not strip_after(10, "{keys}d", seed: 100)[1].contains("?")
+  expect strip_after(10, "{keys}du", seed: 100) == strip
+}
