@@ -145,7 +145,7 @@ fn message(game: App) -> Run {
     return Run { text: "{outcome} Press Enter for the next room.", style: bold(palette.mint) }
   }
 
-  if game.shows_hint and game.visit.puzzle.hint(game.visit.crossing.walk) is some(hint) {
+  if game.shows_hint and game.visit.puzzle.hint(game.visit.shown_moves()) is some(hint) {
     return Run { text: "Hint: {hint_text(hint)} Press h to hide hints.", style: ink(palette.white) }
   }
 
@@ -156,7 +156,7 @@ fn hint_text(hint: Hint) -> Text {
   match hint {
     :play(:rest) => "rest for a turn."
     :play(move) => "go {move.name} {move.arrow}."
-    :undo(count) => "your walk may work, but to rejoin the one that this room was built around, undo {count.with_noun("move", "moves")}."
+    :rewind(count) => "your walk may work, but to rejoin the one that this room was built around, rewind {count.with_noun("turn", "turns")} with [."
   }
 }
 

@@ -265,21 +265,23 @@ test "the hall shows where each echo is going" {
 test "h shows and hides hints" {
   expect screen_after(2, "h").contains("Hint: go right →.")
   expect screen_after(2, "hddd").contains("Hint: rest for a turn.")
-  expect screen_after(2, "hdww").contains("undo 2 moves.")
+  expect screen_after(2, "hdww").contains("rewind 2 turns with [.")
+  expect screen_after(2, "hdww[").contains("rewind 1 turn with [.")
   expect not screen_after(2, "hh").contains("Hint") and not screen_after(2, "hn").contains("Hint")
 }
 
 test "following the hints crosses a room from wherever the player has wandered" {
   var game = App.new(2027, each(1..=8))
   for move in read_walk(each("", "→→↓←·↑↑→→→→→")) { game.play(move) }
-  while game.visit.puzzle.hint(game.visit.crossing.walk) is some(hint) {
+  game.show_turn(each(0, 5, 12))
+  while game.visit.puzzle.hint(game.visit.shown_moves()) is some(hint) {
     match hint {
       :play(move) => game.play(move)
-      :undo(count) => for _ in 0..count { game.undo() }
+      :rewind(count) => game.show_turn(game.visit.shown_turn - count)
     }
   }
 
-  expect game.visit.crossing.is_won()
+  expect game.visit.is_crossed()
 }
 
 test "the help covers the game, and nobody moves behind it" {
@@ -640,4 +642,48 @@ test "the cues and ║ stay while she's rewound, and follow a revision" {
   expect strip[2].char_list()[5 + 2 * 13..5 + 2 * 14] == ['→', '║']
   expect not strip_after(10, "{keys}d", seed: 100)[1].contains("?")
   expect strip_after(10, "{keys}du", seed: 100) == strip
+}
+
+test "hints go by the moves up to the shown turn" {
+  expect screen_after(1, "dddddsddh").contains("rewind 4 turns with [.")
+  expect screen_after(1, "dddddsddh[[[[").contains("Hint: go down ↓.")
+  keys = "dddddsddh[[[[s"
+  expect standing_after(1, keys) == "ddddssdd, turn 5 of 8"
+  expect screen_after(1, keys).contains("Hint: go right →.")
+  expect screen_after(1, "{keys}dddd").contains("Crossed in 9 turns")
+}
+
+// The keys that the hint on this screen asks for.
+fn hinted_keys(screen: Str) -> Text {
+  hint = screen.lines()[message_top..message_top + 2].join(" ")
+  for (words, key) in [
+    ("go up", "w"),
+    ("go down", "s"),
+    ("go left", "a"),
+    ("go right", "d"),
+    ("rest for", " "),
+  ] {
+    if hint.contains("Hint: {words}") { return key }
+  }
+
+  count = hint.cut_text("rewind ").1?.cut(' ').0.to_int() else panic("there's no hint")
+  "[".repeat(count)
+}
+
+test "doing what the screen's hints say crosses the room, after any keys" (
+  choices: List<u8>,
+  lesson: u8,
+) {
+  var game = App.new(2027, 1 + lesson % lessons.count), session = ui.Session.new((80, 24))
+  pool = `wasddd.[[]{}ixur`.char_list()
+  for move in copy game.visit.puzzle.walk[..lesson % game.visit.puzzle.par()] { game.play(move) }
+  session.send_keys(
+    choices.first_items(20).map(choice => "{pool[choice % pool.size]}").join("") + "h"
+  )
+  for _ in 0..=game.visit.puzzle.par() {
+    screen = render(edit session, edit game)
+    if not screen.contains("Crossed in") { session.send_keys(hinted_keys(screen)) }
+  }
+
+  expect render(edit session, edit game).contains("Crossed in")
 }
