@@ -26,12 +26,22 @@ It needs a UTF-8 terminal of at least 80 by 24. While it's smaller, every key bu
 |-|-|
 | arrows, or `w` `a` `s` `d` | move |
 | Space, or `.` | rest for a turn |
-| `u`, or Backspace | undo a move, or on turn 0 a restart |
+| `[`, `]` | show the turn before, or the turn after |
+| `{`, `}` | show turn 0, or the walk's last turn |
+| `i`, `x` | while rewound, insert a rest before the marked move, or delete that move |
+| `u`, or Backspace | undo the room's latest move, revision or restart |
 | `r` | restart the room |
-| `n`, `p` | next room, previous room. Each keeps its walk until you quit |
+| `n`, `p` | next room, previous room. Each keeps its walk and its shown turn until you quit |
 | `h` | show or hide hints |
 | `?` | the rules, and what the marks mean |
 | `q` | quit, and print the options that lead back to this room |
+
+### Rewinding and revising
+On any turn but the walk's last you're *rewound*. The hall is as it was on that turn, while the strip still has the whole walk, and marks the move that comes next.
+
+A move or a rest replaces the marked move, and shows the next turn. `i` and `x` stay on the shown turn. Your later moves are kept and play out afresh, so doors may open on other turns or stay shut. If the walk now reaches the exit early, the moves after that are dropped.
+
+Whichever turn you're on, `u` brings back the walk and the shown turn from just before your latest change, with any dropped moves. Hints go by the moves up to the shown turn.
 
 ## How we know that it works
 **Proved,** of the rules (src/crossing.stet and src/app.stet):

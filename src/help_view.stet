@@ -32,11 +32,26 @@ const in_the_strip: List<Entry> = [
   ("8♫", badge(palette.gold), "A door opens on this turn."),
 ]
 
+const to_revise: List<Entry> = [
+  (
+    "[ ]",
+    bold(palette.mist),
+    `Show the turn before or after. { shows turn 0, and } the last turn.`,
+  ),
+  (
+    "→ ",
+    badge(figure_color(:lead)),
+    "The marked move. Move or rest to replace it, and keep the others.",
+  ),
+  ("i x", bold(palette.mist), "i inserts a rest before the marked move, and x deletes that move."),
+]
+
 pub fn draw(edit stage: Frame) {
-  stage.put(margin, 1, "♫ Your Slower Selves", bold(palette.gold))
-  for row, line in rules { stage.put(margin, 3 + row, line, ink(palette.mist)) }
-  draw_legend(edit stage, 7, "In the hall", in_the_hall)
-  draw_legend(edit stage, 14, "In the strip", in_the_strip)
+  stage.put(margin, 0, "♫ Your Slower Selves", bold(palette.gold))
+  for row, line in rules { stage.put(margin, 1 + row, line, ink(palette.mist)) }
+  draw_legend(edit stage, 5, "In the hall", in_the_hall)
+  draw_legend(edit stage, 11, "In the strip", in_the_strip)
+  draw_legend(edit stage, 19, "To rewind and revise", to_revise)
   stage.put(margin, 23, "Press Enter to go back.", ink(palette.faint))
 }
 

@@ -18,6 +18,7 @@ const stage_rows = 24
 const hall_top = 1
 const hall_rows = 14
 const strip_top = 15
+const rewound_keys_top = 20
 const message_top = 21
 
 const move_keys: List<(Key, Char, Move)> = [
@@ -28,15 +29,25 @@ const move_keys: List<(Key, Char, Move)> = [
   (:char(' '), '.', :rest),
 ]
 
-const key_help = [
+const key_help: List<(Text, Text)> = [
   ("←↑↓→", "move"),
   ("space", "rest"),
+  ("[", "rewind"),
   ("u", "undo"),
   ("r", "restart"),
   ("n/p", "room"),
   ("h", "hint"),
   ("?", "help"),
   ("q", "quit"),
+]
+
+const rewound_key_help: List<(Text, Text)> = [
+  ("[", "back"),
+  ("]", "forward"),
+  (`{`, "start"),
+  (`}`, "end"),
+  ("i", "insert a rest"),
+  ("x", "delete move"),
 ]
 
 // This runs again after every key or timer, so it changes the state only inside a handler.
@@ -118,7 +129,11 @@ fn draw_game(edit stage: Frame, game: App) {
   stage.put_frame((stage_columns - hall.columns) / 2, hall_top + (hall_rows - hall.rows) / 2, hall)
   stage.put_frame(0, strip_top, strip_view.draw(ahead, game.visit.shown_turn, stage_columns))
   put_paragraph(edit stage, 1, message_top, stage_columns - 2, message(game))
-  draw_key_help(edit stage)
+  if game.visit.is_rewound() {
+    draw_key_help(edit stage, rewound_keys_top, rewound_key_help, gap: 2)
+  }
+
+  draw_key_help(edit stage, stage_rows - 1, key_help, gap: 1)  // It's too long for a wider gap.
 }
 
 fn draw_hall(game: App, shown: Forecast) -> Frame {
@@ -165,10 +180,10 @@ fn verdict(over_par: Int) -> Text {
   if over_par < 0 { "{-over_par} under par. Bravo!" } else { "in perfect time!" }
 }
 
-fn draw_key_help(edit stage: Frame) {
-  stage.put(1, stage_rows - 1, "", ink(palette.faint))
-  for (key, action) in key_help {
+fn draw_key_help(edit stage: Frame, row: Int, keys: [(Text, Text)], gap: Size) {
+  stage.put(1, row, "", ink(palette.faint))
+  for (key, action) in keys {
     stage.append(key, bold(palette.mist))
-    stage.append(" {action}  ", ink(palette.faint))
+    stage.append(" {action}{" ".repeat(gap)}", ink(palette.faint))
   }
 }

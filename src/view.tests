@@ -131,7 +131,7 @@ test "keys that are pressed while the terminal is too small are never played" {
 test "whenever the notice is up, no key changes anything, then or later" {
   size = each((79, 24), (80, 23), (200, 5), (20, 60), (1, 1), (0, 0))
   var game = App.new(2027, 1), session = ui.Session.new((80, 24))
-  session.send_keys(each("", "dsrdd", "dd?", first_room_keys))
+  session.send_keys(each("", "dsrdd", "dd?", "dsd[[", first_room_keys))
   _ = render(edit session, edit game)
   (before, events) = (copy game, session.active_events())
   expect not events.is_empty()
@@ -242,7 +242,36 @@ test "the help explains ║" {
   expect help.contains(
     "→║ A step that a shut door would absorb. That door may open first, and the rest of the lane may then change."
   )
-  expect help.contains("8♫ A door opens on this turn. Press Enter to go back.")
+}
+
+test "the help has all its lines, and explains rewinding and revising" {
+  lines = screen_after(1, "?").lines().map(line => line.words().list().join(" "))
+  expect lines == [
+    "♫ Your Slower Selves",
+    "Reach the exit. Two echoes repeat all your moves in order, only slower.",
+    "A tile chimes as someone steps onto it, and a door opens when all its notes",
+    "chime on the same turn. A wall or a shut door absorbs a move.",
+    "",
+    "In the hall",
+    "@ You. Move with the arrows or w a s d, and rest with Space.",
+    "½ Repeats one of your moves on every second turn.",
+    "¼ Repeats one of your moves on every fourth turn.",
+    "• ½ An echo's way ahead, and where your next move will find it.",
+    "(G) A chime that a door is listening for. Anyone may sound it.",
+    "In the strip",
+    "→G A step that sounds a note. Each column is one turn.",
+    "→× A step that a wall absorbs.",
+    "→║ A step that a shut door would absorb. That door may open first,",
+    "and the rest of the lane may then change.",
+    "□ Where your next move will go.",
+    "?G Step onto this note on this turn to complete a chord.",
+    "8♫ A door opens on this turn.",
+    "To rewind and revise",
+    `[ ] Show the turn before or after. { shows turn 0, and } the last turn.`,
+    "→ The marked move. Move or rest to replace it, and keep the others.",
+    "i x i inserts a rest before the marked move, and x deletes that move.",
+    "Press Enter to go back.",
+  ]
 }
 
 test "the strip marks the turn on which a door opened" {
@@ -686,4 +715,19 @@ test "doing what the screen's hints say crosses the room, after any keys" (
   }
 
   expect render(edit session, edit game).contains("Crossed in")
+}
+
+test "the key line names [, and the other new keys are named just while she's rewound" {
+  (keys, revising_keys) =
+    each(("dd", ""), ("dd[", `[ back  ] forward  { start  } end  i insert a rest  x delete move`))
+  lines = screen_after(1, keys).lines()
+  expect lines[23].trim()
+    == "←↑↓→ move space rest [ rewind u undo r restart n/p room h hint ? help q quit"
+  expect lines[20].trim() == revising_keys
+  expect lines[21..23].map(line => "{line.trim()}").join(" ") == lessons.all()[0].advice
+}
+
+test "the new keys are ignored in the help" {
+  key = each(`[]{}ix`.char_list())
+  expect screen_after(1, "dsdd[[?{key}?") == screen_after(1, "dsdd[[")
 }
