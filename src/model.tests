@@ -82,3 +82,64 @@ pub fn is_wall(hall: Room, spot: Spot) -> Bool {
 pub fn note_at(hall: Room, spot: Spot) -> Note? {
   if hall.rows[spot.y][spot.x] is :chime(note) { note } else { none }
 }
+
+// A walk, and the turn of it that's shown.
+pub data Place { walk: List<Move>, turn: Int }
+
+// What the player has done in one room. It keeps the whole of her place from before each change.
+pub data Desk { hall: Room, place: Place = Place { walk: [], turn: 0 }, earlier: List<Place> = [] }
+
+pub fn Desk.is_crossed(self) -> Bool {
+  @place.turn == @place.walk.size and exit_turn(@hall, @place.walk) is not none
+}
+
+pub fn Desk.press(edit self, key: Char) {
+  Place { walk, turn } = copy @place
+  is_rewound = turn < walk.size
+  var revised = copy walk
+  match key {
+    '[' => @place.turn = max(turn - 1, 0)
+    ']' => @place.turn = min(turn + 1, walk.size)
+    '{' => @place.turn = 0
+    '}' => @place.turn = walk.size
+    'u' => if @earlier.pop() is some(before) { @place = before }
+    'r' => if not walk.is_empty() { @change([], 0) }
+    'i' => if is_rewound {
+      revised.insert(turn, :rest)
+      @change(revised, turn)
+    }
+    'x' => if is_rewound {
+      _ = revised.remove(turn)
+      @change(revised, turn)
+    }
+    else => if not is_rewound {
+      if not @is_crossed() { @change(walk + [move_of(key)], turn + 1) }
+    } else if walk[turn] == move_of(key) {
+      @press(']')
+    } else {
+      revised[turn] = move_of(key)
+      @change(revised, turn + 1)
+    }
+  }
+}
+
+fn Desk.change(edit self, walk: [Move], turn: Int) {
+  @earlier.push(@place)
+  @place = Place { walk: walk[..exit_turn(@hall, walk) else walk.size], turn }
+}
+
+fn exit_turn(hall: Room, walk: [Move]) -> Int? {
+  play_out(hall, walk).find_where(scene => hall.rows[scene.spots[0].y][scene.spots[0].x] is :exit)
+}
+
+pub table key_of(move: Move) -> Char {
+  :up    => 'w'
+  :down  => 's'
+  :left  => 'a'
+  :right => 'd'
+  :rest  => '.'
+}
+
+fn move_of(key: Char) -> Move {
+  Move.all.first_where(move => key_of(move) == key) else panic("not a move")
+}

@@ -3,6 +3,7 @@ import extra/tui { Style }
 import ./app { RoomNumber }
 import ./crossing { Crossing }
 import ./lessons
+import ./model { Desk }
 import ./notation { read_walk }
 import ./room { Figure }
 import ./sight { Seen }
@@ -587,17 +588,11 @@ test "the colors can be read on each earlier turn too" {
   }
 }
 
-// The walk, written as the keys that would type it.
+// A walk, written as the keys that would type it.
+fn as_keys(walk: [Move]) -> Text { walk.map(move => "{model.key_of(move)}").join("") }
+
 fn keys_after(number: RoomNumber, keys: Str) -> Text {
-  type_in(number, keys).0.visit.crossing.walk
-    .map(move => match move {
-      :up => "w"
-      :down => "s"
-      :left => "a"
-      :right => "d"
-      :rest => "."
-    })
-    .join("")
+  as_keys(type_in(number, keys).0.visit.crossing.walk)
 }
 
 fn standing_after(number: RoomNumber, keys: Str) -> Text {
@@ -730,4 +725,64 @@ test "the key line names [, and the other new keys are named just while she's re
 test "the new keys are ignored in the help" {
   key = each(`[]{}ix`.char_list())
   expect screen_after(1, "dsdd[[?{key}?") == screen_after(1, "dsdd[[")
+}
+
+// Types the keys in the first two rooms, and compares the game with the model after each.
+fn check_sitting(keys: Str) {
+  var game = App.new(2027, 1), session = ui.Session.new((80, 24))
+  var desks = lessons.all()[..2].map(lesson => Desk { hall: lesson.room }), at = 0
+  for key in keys.chars {
+    if key == 'n' and at == 1 { continue }
+    match key {
+      'n' => at = 1
+      'p' => at = 0
+      else => desks[at].press(key)
+    }
+
+    session.send_keys("{key}")
+    screen = render(edit session, edit game)
+    model.Place { walk, turn } = desks[at].place
+    expect game.visit.crossing.walk == walk and game.visit.shown_turn == turn
+    expect screen.contains("Crossed in") == desks[at].is_crossed()
+
+    // The hall is always as if she'd typed the moves so far, and on the last turn all the rest is.
+    afresh = screen_after(at + 1, as_keys(walk[..turn]))
+    expect screen.lines()[hall_top..strip_top] == afresh.lines()[hall_top..strip_top]
+    if turn == walk.size { expect screen == afresh }
+  }
+}
+
+// Some of these begin with a walk that one revision takes to the exit, with moves to spare.
+const phrases: List<Text> = [
+  "w",
+  "a",
+  "s",
+  "d",
+  ".",
+  "[",
+  "[[[",
+  "]",
+  `{`,
+  `}`,
+  "i",
+  "x",
+  "u",
+  "r",
+  "n",
+  "p",
+  "rddddsdddd",
+  `r.ddddsddddww{`,
+  `rddd.adddddw{]]]`,
+]
+
+test "any keys rewind, revise and undo as they do in the model" (choices: List<u8>) {
+  set_time_limit(120s)  // Each key is checked by typing its whole walk again.
+
+  keys = choices.first_items(12).map(choice => phrases[choice % phrases.size]).join("")
+  check_sitting(keys + "uuuuuu")
+}
+
+test "so does each revision of each move of a walk that nearly crosses" {
+  (start, turns) = each((".ddddsddddww", 12), ("nddd.addddddw", 12))
+  check_sitting(start + "[".repeat(each(1..=turns)) + each("i", "x", "s", "d") + `}uu`)
 }

@@ -58,6 +58,27 @@ fn main() {
     wait_for(terminal, edit screen, "turn {if batch == 1 { 1999 } else { batch }} · par")
   }
 
+  // Take the walk to 3,000 moves, replace the first 600 of them, and then undo those revisions.
+  terminal.add("s".bytes)
+  for batch in 11..=15 {
+    terminal.add("ws".repeat(100).bytes)
+    wait_for(terminal, edit screen, "turn {batch * 200} · par")
+  }
+
+  terminal.add(`{iix`.bytes)
+  wait_for(terminal, edit screen, "turn 0 of 3001 · par")
+  for batch in 1..=3 {
+    terminal.add("ad".repeat(100).bytes)
+    wait_for(terminal, edit screen, "turn {batch * 200} of 3001 · par")
+  }
+
+  for batch in reverse 0..3 {
+    terminal.add("u".repeat(200).bytes)
+    wait_for(terminal, edit screen, "turn {batch * 200} of 3001 · par")
+  }
+
+  terminal.add(`uuu}[`.bytes)
+  wait_for(terminal, edit screen, "turn 2999 of 3000 · par")
   terminal.add("q".bytes)
 
   // Read to the end, since it can't end while the terminal's buffer is full.
