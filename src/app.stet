@@ -1,6 +1,6 @@
 // The state of a sitting, and what the player can do to it. It knows nothing about the screen.
 import ./composer
-import ./crossing { Crossing }
+import ./crossing { Crossing, is_decided_by_its_walk, is_not_won_early }
 import ./lessons
 import ./puzzle { Puzzle }
 import ./ripples { Radius }
@@ -9,8 +9,7 @@ import ./room { Move }
 pub type RoomNumber = Int where it >= 1
 
 // A walk that has been set aside. Only its moves are kept, since a whole Crossing is far larger.
-type Draft { walk: List<Move>, shown_turn: Size }
-  claim @shown_turn <= @walk.size
+data Draft { walk: List<Move>, shown_turn: Size }
 
 // What undo needs to know of a change. A draft is frozen since every key copies the App.
 type Change = added_move | replaced(Frozen<Draft>)
@@ -26,7 +25,7 @@ pub type Visit {
 }
   // The room that's being played is the one that was checked.
   claim @crossing.room == @puzzle.room
-  claim @shown_turn <= @crossing.turn()
+  claim @shown_turn <= @crossing.turn() and @crossing.stops_at_exit()
 
 pub fn Visit.is_rewound(self) -> Bool { @shown_turn < @crossing.turn() }
 
@@ -44,8 +43,15 @@ pub fn Visit.shown_crossing(self) -> Crossing {
 
 // Makes a change: the walk becomes these moves, as far as the exit, and the old one is set aside.
 fn Visit.replace_walk(edit self, moves: [Move], shown_turn: Size) {
+  // The moves before the one that leads to the shown turn stay, so that turn is never dropped.
+  proved require shown_turn <= moves.size and shown_turn <= @crossing.turn()
+  proved require every at in 0..shown_turn - 1 { moves[at] == @crossing.walk[at] }
+  claim @puzzle == old @puzzle and @is_revised(old self, moves, shown_turn)
+
+  revised = Crossing.until_exit(@puzzle.room, moves)
+  proof is_not_won_early(revised, @crossing)
   @changes.push(:replaced(Frozen.of(Draft { walk: @crossing.walk, shown_turn: @shown_turn })))
-  (@crossing, @shown_turn) = (Crossing.until_exit(@puzzle.room, moves), shown_turn)
+  (@crossing, @shown_turn) = (revised, shown_turn)
 }
 
 pub type App {
@@ -83,9 +89,17 @@ fn first_visit(seed: Int, number: RoomNumber) -> Visit {
 // crossed, the walk is over.
 pub fn App.play(edit self, move: Move) {
   claim @is_in_same_room(old self)
-  claim if not (old @visit).is_rewound() {
-    @visit.crossing.walk
-      == old @visit.crossing.walk + if (old @visit.crossing).is_won() { [] } else { [move] }
+  spec before = old @visit
+  spec at = before.shown_turn
+  claim match before.crossing.walk.get(at) {
+    none if before.crossing.is_won() => @visit == before
+    none => @visit.crossing.walk == before.crossing.walk + [move]
+      and @visit.shown_turn == at + 1
+      and @visit.changes == before.changes + [:added_move]
+    some(marked) if marked == move => @visit.crossing == before.crossing
+      and @visit.shown_turn == at + 1
+      and @visit.changes == before.changes
+    some(_) => @visit.is_revised(before, before.spliced(1, [move]), at + 1)
   }
 
   if @visit.is_crossed() { return }
@@ -106,6 +120,11 @@ pub fn App.play(edit self, move: Move) {
 // Puts a rest before the marked move, if there is one.
 pub fn App.insert_rest(edit self) {
   claim @is_in_same_room(old self)
+  claim if (old @visit).is_rewound() {
+    @visit.is_revised(old @visit, (old @visit).spliced(0, [:rest]), old @visit.shown_turn)
+  } else {
+    @visit == old @visit
+  }
 
   if not @visit.is_rewound() { return }
   (walk, turn) = (@visit.crossing.walk[..], @visit.shown_turn)
@@ -116,6 +135,11 @@ pub fn App.insert_rest(edit self) {
 // Deletes the marked move, if there is one.
 pub fn App.delete_move(edit self) {
   claim @is_in_same_room(old self)
+  claim if (old @visit).is_rewound() {
+    @visit.is_revised(old @visit, (old @visit).spliced(1, []), old @visit.shown_turn)
+  } else {
+    @visit == old @visit
+  }
 
   if not @visit.is_rewound() { return }
   (walk, turn) = (@visit.crossing.walk[..], @visit.shown_turn)
@@ -151,8 +175,7 @@ pub fn App.undo(edit self) {
     some(:added_move) => not @visit.is_rewound()
       and @visit.crossing.walk
         == (old @visit.crossing.walk)[..max((old @visit.crossing).turn() - 1, 0)]
-    some(:replaced(draft)) =>
-      @visit.crossing.walk == draft.walk and @visit.shown_turn == draft.shown_turn
+    some(:replaced(draft)) => @visit.shows(draft.walk, draft.shown_turn)
   }
 
   match @visit.changes.pop() {
@@ -162,8 +185,9 @@ pub fn App.undo(edit self) {
       @visit.shown_turn = @visit.crossing.turn()
     }
     some(:replaced(draft)) => {
-      @visit.crossing = Crossing.after_walk(@visit.puzzle.room, draft.walk)
-      @visit.shown_turn = draft.shown_turn
+      restored = Crossing.until_exit(@visit.puzzle.room, draft.walk)
+      if draft.shown_turn > restored.turn() { panic("a draft went on from the exit") }
+      (@visit.crossing, @visit.shown_turn) = (restored, draft.shown_turn)
     }
   }
 
@@ -173,9 +197,9 @@ pub fn App.undo(edit self) {
 pub fn App.restart(edit self) {
   claim @is_in_same_room(old self) and @visit.crossing.walk.is_empty()
   claim if (old @visit.crossing).turn() == 0 {
-    self == old self
+    identical(self, old self)
   } else {
-    @visit.sets_aside(old @visit)
+    @visit.is_revised(old @visit, [], 0)
   }
 
   if @visit.crossing.turn() > 0 { @visit.replace_walk([], 0) }
@@ -202,9 +226,24 @@ fn App.go_to(edit self, number: RoomNumber) {
   (@number, @ripple_radius, @shows_hint) = (number, none, false)
 }
 
-// Whether there's just one more change than before, and it holds the walk as it was.
-spec fn Visit.sets_aside(self, before: Visit) -> Bool {
-  @changes.last() is some(:replaced(draft))
+// The walk, with these moves in place of the `count` that follow the shown turn.
+spec fn Visit.spliced(self, count: Int, moves: [Move]) -> [Move] {
+  walk = @crossing.walk
+  walk[..@shown_turn] + moves + walk[min(@shown_turn + count, walk.size)..]
+}
+
+// Whether the walk is these moves, less any after the exit, and that turn is shown.
+spec fn Visit.shows(self, moves: [Move], shown_turn: Int) -> Bool {
+  @crossing.walk.is_prefix_of(moves)
+    and (@crossing.walk == moves or @crossing.is_won())
+    and @shown_turn == shown_turn
+}
+
+// The same, and it came from `before` by one change, which holds the walk and the turn as they
+// were.
+spec fn Visit.is_revised(self, before: Visit, moves: [Move], shown_turn: Int) -> Bool {
+  @shows(moves, shown_turn)
+    and @changes.last() is some(:replaced(draft))
     and draft.walk == before.crossing.walk
     and draft.shown_turn == before.shown_turn
     and @changes[..@changes.size - 1] == before.changes
@@ -229,24 +268,66 @@ spec fn App.visit_to(self, number: RoomNumber) -> Visit? {
   if number == @number { @visit } else { @elsewhere.get(number)?.value }
 }
 
-// Undoing a move puts back the whole sitting, except that the ripples stop.
-fn played_and_undone(take game: App, move: Move) -> App {
-  require not game.visit.crossing.is_won() and not game.visit.is_rewound()
+// Undoing a move puts back the whole sitting, except that the ripples stop. That goes for a new
+// move and a replaced one, whichever turn she has gone to since.
+fn played_and_undone(take game: App, move: Move, turn: Int) -> App {
+  require not game.visit.is_crossed()
+    and game.visit.crossing.walk.get(game.visit.shown_turn) != move
   claim result == App { ..old game, ripple_radius: none }
 
+  spec before = game.visit.crossing
   game.play(move)
+  game.show_turn(turn)
   game.undo()
+  proof comes_back_whole(game.visit.crossing, before)
   game
 }
 
-// So does undoing a restart.
+// So does undoing an inserted rest, a deleted move or a restart.
+fn inserted_and_undone(take game: App, turn: Int) -> App {
+  require game.visit.is_rewound()
+  claim result == App { ..old game, ripple_radius: none }
+
+  spec before = game.visit.crossing
+  game.insert_rest()
+  game.show_turn(turn)
+  game.undo()
+  proof comes_back_whole(game.visit.crossing, before)
+  game
+}
+
+fn deleted_and_undone(take game: App, turn: Int) -> App {
+  require game.visit.is_rewound()
+  claim result == App { ..old game, ripple_radius: none }
+
+  spec before = game.visit.crossing
+  game.delete_move()
+  game.show_turn(turn)
+  game.undo()
+  proof comes_back_whole(game.visit.crossing, before)
+  game
+}
+
 fn restarted_and_undone(take game: App) -> App {
   require game.visit.crossing.turn() > 0
   claim result == App { ..old game, ripple_radius: none }
 
+  spec before = game.visit.crossing
   game.restart()
   game.undo()
+  proof comes_back_whole(game.visit.crossing, before)
   game
+}
+
+// Playing a walk again as far as the exit drops none of it, and gives the same crossing.
+proof fn comes_back_whole(restored: Crossing, before: Crossing) {
+  require restored.room == before.room and before.stops_at_exit()
+  require restored.walk.is_prefix_of(before.walk)
+    and (restored.walk == before.walk or restored.is_won())
+  claim restored == before
+
+  is_not_won_early(restored, before)
+  is_decided_by_its_walk(restored, before)
 }
 
 // A room is as it was left.

@@ -1,4 +1,6 @@
 // The rules of the game: what one move does to the three figures and the doors.
+part proofs/crossing
+
 import ./room { Figure, Move, Note, Room, Spot }
 
 // A move as one figure performed it. If a wall absorbed it, `to` is the same as `from`.
@@ -99,7 +101,7 @@ pub fn Crossing.after_walk(take hall: Room, walk: [Move]) -> Crossing {
 // The same, but any moves that are left once she reaches the exit are dropped.
 pub fn Crossing.until_exit(take hall: Room, moves: [Move]) -> Crossing {
   claim result.room == old hall and result.walk.is_prefix_of(moves)
-  claim result.walk == moves or result.is_won()
+  claim result.stops_at_exit() and (result.walk == moves or result.is_won())
 
   var crossing = Crossing.new(hall)
   for move in moves {
@@ -141,6 +143,11 @@ pub fn Crossing.is_blocked_on(self, turn: Size, spot: Spot) -> Bool {
 
 pub fn Crossing.is_won(self) -> Bool { @room.tile(@spot(:lead)) is :exit }
 
+// Whether she has made no move from the exit.
+pub spec fn Crossing.stops_at_exit(self) -> Bool {
+  every step in @part(:lead) { @room.tile(step.from) is not :exit }
+}
+
 // Plays one turn, in which the player makes `move`.
 pub fn Crossing.advance(edit self, move: Move) {
   claim @walk == old @walk + [move] and @room == old @room
@@ -172,6 +179,8 @@ pub fn Crossing.advance(edit self, move: Move) {
     }
   }
 
+  claim if (old self).stops_at_exit() and not (old self).is_won() { @stops_at_exit() }
+
   // What has already happened stays on record, which is what lets it be undone.
   claim every figure in 0..3 {
     @parts[figure][..(old @parts)[figure].size] == (old @parts)[figure]
@@ -196,6 +205,7 @@ pub fn Crossing.advance(edit self, move: Move) {
 // Takes back the latest turn, if there is one.
 pub fn Crossing.undo(edit self) {
   claim @room == old @room and @walk == (old @walk)[..max((old @walk).size - 1, 0)]
+  claim if (old self).stops_at_exit() { @stops_at_exit() }
 
   turn = @turn()
   if turn == 0 { return }
@@ -205,6 +215,25 @@ pub fn Crossing.undo(edit self) {
   @parts[0].truncate(turn - 1)
   @parts[1].truncate((turn - 1) / 2)
   @parts[2].truncate((turn - 1) / 4)
+}
+
+// However a crossing came about, the same moves in the same room give just the same one.
+pub proof fn is_decided_by_its_walk(one: Crossing, other: Crossing) {
+  require one.room == other.room and one.walk == other.walk
+  claim one == other
+
+  agree_through(one, other, one.turn())
+}
+
+// A walk that stops at the exit hasn't reached it on any earlier turn.
+pub proof fn is_not_won_early(start: Crossing, whole: Crossing) {
+  require start.room == whole.room and whole.stops_at_exit()
+  claim if start.walk.is_prefix_of(whole.walk) and start.is_won() { start.walk == whole.walk }
+
+  if start.walk.is_prefix_of(whole.walk) and start.turn() < whole.turn() {
+    agree_through(start, whole, start.turn())
+    prove whole.part(:lead)[start.turn()].from == start.spot(:lead)
+  }
 }
 
 pub proof fn undo_restores_everything(before: Crossing, move: Move) {
