@@ -34,7 +34,7 @@ None.
 - With 16 colors, nothing is dark blue on black, ripples aside. The advice, the key line, the ruler, the dim chimes and the help's sentences are light gray, and the walls are gray.
 - No file is written, so nothing is kept after quitting. Any room can be visited at any time.
 - Generated rooms get harder from room 6 to room 19, and then the harder kinds repeat with new halls. They include dim chimes that no door needs.
-- While she's rewound, the hall is as it was on the shown turn. The ruler and the lanes have the whole walk's steps, marks and cues, with `_` in place of `□`. Their scrolling and shading follow the shown turn, and the marked move is drawn in reverse.
+- While she's rewound, the hall is as it was on the shown turn. The ruler and the lanes have the whole walk's steps, marks and cues, with `_` in place of `□`, so a cue is for a move that's added at the walk's end. Their scrolling and shading follow the shown turn, and the marked move is drawn in reverse.
 - While she's rewound, the room doesn't count as crossed: the advice or the hint is shown, and Enter does nothing.
 - After a revision, the later moves play out afresh. Any that would come after she reaches the exit are dropped.
 - A change is a new move, a revision or a restart. Going to another turn isn't one, and nor is typing the marked move again, or restarting an empty walk.

@@ -49,9 +49,12 @@ Whichever turn you're on, `u` brings back the walk and the shown turn from just 
 - A door opens exactly when figures step onto all its notes in one turn, and no later move shuts it.
 - A figure whose turn it is moves one tile the way that its move points, unless it rests or a wall or a shut door absorbs the move. Nobody else moves.
 - The step on record for a turn is what happened on it: the move, the note, and whether it was absorbed.
-- Undoing a move puts everything back as it was, except that the ripples stop. So does undoing a restart.
-- A restart keeps the walk that it discards, and no move or undone move touches it. On turn 0, undo brings back the latest of those walks exactly.
-- Changing rooms keeps each room's walk and all that can be undone in it. Moving, undoing and restarting never change rooms, or touch another room.
+- Going to another turn changes neither your walk nor what can be undone, and never goes past either end.
+- A revision replaces, inserts or deletes just the one move, and drops only the moves that would come after the exit. Typing the marked move again only shows the next turn.
+- However you came by a walk, typing its moves afresh gives the same steps, notes and doors. The hall and the strip of its last turn are drawn from those.
+- Undoing a move, a revision or a restart puts everything back as it was just before, including the shown turn, any dropped moves and what can be undone next, except that the ripples stop. That holds whichever turn you've gone to since.
+- Changing rooms keeps each room's walk, its shown turn and all that can be undone in it. Moving, rewinding, revising, undoing and restarting never change rooms, or touch another room.
+- From any walk and any turn, doing as the hints say crosses the room. It takes at most one more hint than par.
 
 **Proved,** of the forecast that the strip and the trails are drawn from (src/forecast.stet):
 - It has every move that you've made, for each figure, on the turn on which that figure performs it.
@@ -64,13 +67,14 @@ Whichever turn you're on, `u` brings back the walk and the shown turn from just 
 - Its own walk opens every door and ends at the exit.
 - Each door bars the way to the exit. It's proved that in a room which passes this check, no walk reaches the exit while any door is shut.
 
-A lesson that failed would stop the build, and a generated room would panic before it was shown. It's also proved that a hint gives the next move of the room's own walk, or takes back just enough moves to rejoin it.
+A lesson that failed would stop the build, and a generated room would panic before it was shown. It's also proved that a hint gives the next move of the room's own walk, or rewinds just far enough to rejoin it.
 
 The proofs are about calls that return. They don't rule out a panic, and they stop short of the screen.
 
 **Only tested:**
 - What's drawn. The hall's doors, chimes, figures and trails, and the strip's ruler, lanes and caption, are compared with a plain model of the rules (src/model.tests), on every turn of the lessons and on random walks in a crowded room. Those walks also check that each step happens as it's shown, up to the first `║`.
+- What's drawn while you're rewound. The strip and its marked move are compared with the model on each earlier turn of the lessons, and on random walks. Random keys are compared with a model of rewinding, revising and undo, and the hall with the one that typing afresh shows. The hints are read off the screen and followed.
 - The colors, once the ripples have died away. Nothing is drawn in the color of its background. With 16 colors nothing is dark blue on black, sentences are light gray or white, and walls are gray. With more, the advice, the hints and the help have a contrast of at least 4.5 to 1, and the rest has lower floors, except for the echoes' trails.
 - That no cue is missing, and that a turn's cue is for the first door that you could open on it. The cues are compared with a search of the model's walks, and played out.
 - That the generator always comes up with a room, and that its doors open on the turns that the advice names.
-- The keys, ignoring them in a small terminal, the rest of the screen, and putting the terminal back.
+- The keys, ignoring them in the help or a small terminal, the rest of the screen, and putting the terminal back.

@@ -2,7 +2,7 @@
 import ./composer
 import ./crossing { Crossing, is_decided_by_its_walk, is_not_won_early }
 import ./lessons
-import ./puzzle { Puzzle }
+import ./puzzle { Puzzle, its_own_walk_crosses }
 import ./ripples { Radius }
 import ./room { Move }
 
@@ -337,5 +337,48 @@ fn left_and_returned(take game: App) -> App {
 
   game.next_room()
   game.previous_room()
+  game
+}
+
+// However she came by a walk, typing its moves afresh gives just the same crossing.
+fn typed_afresh(original: Visit, take game: App) -> App {
+  require game.visit.puzzle == original.puzzle and game.visit.crossing.walk.is_empty()
+  claim result.visit.crossing == original.crossing and not result.visit.is_rewound()
+
+  for at, move in original.crossing.walk {
+    invariant game.visit.puzzle == original.puzzle and not game.visit.is_rewound()
+    invariant game.visit.crossing.walk == original.crossing.walk[..at]
+
+    proof is_not_won_early(game.visit.crossing, original.crossing)
+    game.play(move)
+  }
+
+  proof is_decided_by_its_walk(game.visit.crossing, original.crossing)
+  game
+}
+
+// From any walk and any turn, the hints cross the room. It takes at most one more of them than par.
+fn led_by_hints(take game: App) -> App {
+  claim result.visit.is_crossed() and result.is_in_same_room(old game)
+
+  for followed in 0..game.visit.puzzle.par() + 1 {
+    invariant game.is_in_same_room(old game)
+    invariant followed == 0
+      or (game.visit.shown_turn >= followed - 1
+        and game.visit.shown_moves().is_prefix_of(game.visit.puzzle.walk))
+
+    if game.visit.is_crossed() { return game }
+    match game.visit.puzzle.hint(game.visit.shown_moves()) {
+      some(:play(move)) => game.play(move)
+      some(:rewind(count)) => game.show_turn(game.visit.shown_turn - count)
+      none => break
+    }
+  }
+
+  // The moves up to the shown turn are now the room's own walk, so no others can follow them.
+  shown = game.visit.shown_crossing()
+  proof its_own_walk_crosses(game.visit.puzzle, shown)
+  proof is_not_won_early(shown, game.visit.crossing)
+  proof its_own_walk_crosses(game.visit.puzzle, game.visit.crossing)
   game
 }

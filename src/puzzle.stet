@@ -1,5 +1,5 @@
 // A room that is known to have a way across, and no way around any of its doors.
-import ./crossing { Crossing }
+import ./crossing { Crossing, is_decided_by_its_walk }
 import ./room { Door, Move, Room, Spot, has_neighbors }
 
 pub type Puzzle {
@@ -46,13 +46,17 @@ pub fn Puzzle.hint(self, so_far: [Move]) -> Hint? {
 
 // Whether the walk opens every door, and reaches the exit with its last move and no sooner.
 fn crosses(hall: Room, walk: [Move]) -> Bool {
-  var attempt = Crossing.new(hall)
-  for move in walk {
-    if attempt.is_won() { return false }
-    attempt.advance(move)
-  }
+  attempt = Crossing.until_exit(hall, walk)
+  attempt.walk == walk and attempt.is_won() and attempt.opened_on.all(turn => turn is not none)
+}
 
-  attempt.is_won() and attempt.opened_on.all(turn => turn is not none)
+pub proof fn its_own_walk_crosses(given: Puzzle, attempt: Crossing) {
+  require attempt.room == given.room
+  claim if attempt.walk == given.walk { attempt.is_won() }
+
+  if attempt.walk == given.walk {
+    is_decided_by_its_walk(attempt, Crossing.until_exit(given.room, given.walk))
+  }
 }
 
 // Whether this door keeps the player from every exit, even if all the others are open.
