@@ -345,9 +345,8 @@ fn typed_afresh(original: Visit, take game: App) -> App {
   require game.visit.puzzle == original.puzzle and game.visit.crossing.walk.is_empty()
   claim result.visit.crossing == original.crossing and not result.visit.is_rewound()
 
-  for at, move in original.crossing.walk {
+  for move in original.crossing.walk {
     invariant game.visit.puzzle == original.puzzle and not game.visit.is_rewound()
-    invariant game.visit.crossing.walk == original.crossing.walk[..at]
 
     proof is_not_won_early(game.visit.crossing, original.crossing)
     game.play(move)
@@ -362,7 +361,6 @@ fn led_by_hints(take game: App) -> App {
   claim result.visit.is_crossed() and result.is_in_same_room(old game)
 
   for followed in 0..game.visit.puzzle.par() + 1 {
-    invariant game.is_in_same_room(old game)
     invariant followed == 0
       or (game.visit.shown_turn >= followed - 1
         and game.visit.shown_moves().is_prefix_of(game.visit.puzzle.walk))

@@ -15,7 +15,7 @@ proof fn agree_through(one: Crossing, other: Crossing, turn: Size) {
     // With the same doors open, each figure takes the same step in both.
     next_steps_agree(one, other, :lead, turn)
     next_steps_agree(one, other, :half, turn)
-    next_steps_agree(one, other, :quarter, turn)
+    next_steps_agree(one, other, :quarter, turn)  // The prover could do without this one.
   }
 
   // So the same notes sound, and the same doors open.
@@ -60,7 +60,5 @@ proof fn opens_in_both(one: Crossing, other: Crossing, door: Size, turn: Size) {
   claim if one.opened_on[door] == turn { opened_before(other.opened_on, door, turn + 1) }
 
   // No door opens on turn 0, since it has a note.
-  prove if turn == 0 { not rings(one.parts, turn, one.room.doors[door].chord) } by {
-    prove one.room.doors[door].chord.has(one.room.doors[door].chord[0])
-  }
+  prove if turn == 0 { not rings(one.parts, turn, one.room.doors[door].chord) }
 }
