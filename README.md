@@ -41,7 +41,15 @@ On any turn but the walk's last you're *rewound*. The hall is as it was on that 
 
 A move or a rest replaces the marked move, and shows the next turn. `i` and `x` stay on the shown turn. Your later moves are kept and play out afresh, so doors may open on other turns or stay shut. If the walk now reaches the exit early, the moves after that are dropped.
 
-Whichever turn you're on, `u` brings back the walk and the shown turn from just before your latest change, with any dropped moves. Hints go by the moves up to the shown turn.
+Whichever turn you're on, `u` brings back the walk and the shown turn from just before your latest change, with any dropped moves.
+
+### Hints
+Hints go by the moves up to the shown turn, and so by where everyone stands and which doors are open on that turn.
+
+- **If every door is open,** the hint is the first step of a shortest way to the exit. A door that the ruler shows opening later isn't open yet.
+- **Anywhere else,** it's the next move of the walk that the room was built around, or how far to rewind to rejoin that walk.
+
+If several steps qualify, you get the room's own next move if you're on its walk and that's one of them, and otherwise the first of up, down, left and right.
 
 ## How we know that it works
 **Proved,** of the rules (src/crossing.stet and src/app.stet):

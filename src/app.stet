@@ -1,8 +1,9 @@
 // The state of a sitting, and what the player can do to it. It knows nothing about the screen.
 import ./composer
 import ./crossing { Crossing, is_decided_by_its_walk, is_not_won_early }
+import ./hints
 import ./lessons
-import ./puzzle { Puzzle, its_own_walk_crosses }
+import ./puzzle { Hint, Puzzle, its_own_walk_crosses }
 import ./ripples { Radius }
 import ./room { Move }
 
@@ -40,6 +41,8 @@ pub fn Visit.shown_crossing(self) -> Crossing {
 
   Crossing.after_walk(@puzzle.room, @shown_moves())
 }
+
+pub fn Visit.hint(self) -> Hint? { hints.choose(@puzzle, @shown_crossing()) }
 
 // Makes a change: the walk becomes these moves, as far as the exit, and the old one is set aside.
 fn Visit.replace_walk(edit self, moves: [Move], shown_turn: Size) {

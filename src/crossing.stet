@@ -129,6 +129,8 @@ pub fn Crossing.step_on(self, turn: Size, figure: Figure) -> Step? {
 
 pub fn Crossing.is_open(self, door: Size) -> Bool { @opened_on[door] is not none }
 
+pub fn Crossing.are_all_doors_open(self) -> Bool { @opened_on.all(turn => turn is not none) }
+
 pub fn Crossing.is_blocked(self, spot: Spot) -> Bool {
   @room.tile(spot) is :wall
     or any door in 0..@room.doors.size { @room.doors[door].spot == spot and not @is_open(door) }

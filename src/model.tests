@@ -1,5 +1,6 @@
 // A slow, plain version of the rules, for tests to compare against. It follows the spec's words,
 // with a queue of moves for each figure, and calls none of the code that it checks.
+import ./puzzle { Hint }
 import ./room { Move, Note, Room, Spot }
 
 // A move as a figure performed it.
@@ -142,4 +143,44 @@ pub table key_of(move: Move) -> Char {
 
 fn move_of(key: Char) -> Move {
   Move.all.first_where(move => key_of(move) == key) else panic("not a move")
+}
+
+const steps_in_order: List<Move> = [:up, :down, :left, :right]
+
+// The hint after these moves, which haven't reached the exit, in a room that was built around
+// `own`.
+pub fn hint(hall: Room, own: [Move], moves: [Move]) -> Hint {
+  steps = steps_in_order.filter(step => begins_a_shortest_way(hall, moves, step))
+  usual = usual_hint(own, moves)
+  if steps.is_empty() or steps.any(step => usual == :play(step)) { usual } else { :play(steps[0]) }
+}
+
+fn usual_hint(own: [Move], moves: [Move]) -> Hint {
+  var kept = moves.size
+  while moves[..kept] != own.first_items(kept) { kept -= 1 }
+  if kept == moves.size { :play(own[kept]) } else { :rewind(moves.size - kept) }
+}
+
+fn scene_after(hall: Room, moves: [Move]) -> Scene { play_out(hall, moves)[moves.size] }
+
+fn begins_a_shortest_way(hall: Room, moves: [Move], step: Move) -> Bool {
+  (before, after) = (scene_after(hall, moves), scene_after(hall, moves + [step]))
+  not before.is_open.has(false)
+    and moves_to_exit(hall, after.spots[0]) < moves_to_exit(hall, before.spots[0])
+}
+
+// Every door counts as open.
+fn moves_to_exit(hall: Room, from: Spot) -> Int {
+  var reached = Set.of([from]), count = 0
+  while not reached.any(spot => hall.rows[spot.y][spot.x] is :exit) {
+    for spot in reached.keys() {
+      for step in steps_in_order {
+        if not is_wall(hall, neighbor(spot, step)) { reached.add(neighbor(spot, step)) }
+      }
+    }
+
+    count += 1
+  }
+
+  count
 }

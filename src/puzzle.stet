@@ -47,7 +47,7 @@ pub fn Puzzle.hint(self, so_far: [Move]) -> Hint? {
 // Whether the walk opens every door, and reaches the exit with its last move and no sooner.
 fn crosses(hall: Room, walk: [Move]) -> Bool {
   attempt = Crossing.until_exit(hall, walk)
-  attempt.walk == walk and attempt.is_won() and attempt.opened_on.all(turn => turn is not none)
+  attempt.walk == walk and attempt.is_won() and attempt.are_all_doors_open()
 }
 
 pub proof fn its_own_walk_crosses(given: Puzzle, attempt: Crossing) {

@@ -122,6 +122,18 @@ pub fn Room.distances(self, from: Spot, shut: [Spot] = []) -> Map<Spot, Int> {
   distances
 }
 
+// The fewest steps to an exit from each spot that has a way to one, with every door open.
+pub fn Room.distances_to_exit(self) -> Map<Spot, Int> {
+  var nearest = Map<Spot, Int>()
+  for exit in @spots().filter(spot => @tile(spot) is :exit) {
+    for spot, distance in @distances(exit) {
+      nearest[spot] = min(distance, nearest.get(spot) else distance)
+    }
+  }
+
+  nearest
+}
+
 pub spec fn has_neighbors(hall: Room, shut: [Spot], found: Map<Spot, Int>, spot: Spot) -> Bool {
   every move in directions { has_or_cant_enter(hall, shut, found, spot.after(move)) }
 }

@@ -160,7 +160,7 @@ fn message(game: App) -> Run {
     return Run { text: "{outcome} Press Enter for the next room.", style: bold(palette.mint) }
   }
 
-  if game.shows_hint and game.visit.puzzle.hint(game.visit.shown_moves()) is some(hint) {
+  if game.shows_hint and game.visit.hint() is some(hint) {
     return Run { text: "Hint: {hint_text(hint)} Press h to hide hints.", style: ink(palette.white) }
   }
 

@@ -304,7 +304,7 @@ test "following the hints crosses a room from wherever the player has wandered" 
   var game = App.new(2027, each(1..=8))
   for move in read_walk(each("", "→→↓←·↑↑→→→→→")) { game.play(move) }
   game.show_turn(each(0, 5, 12))
-  while game.visit.puzzle.hint(game.visit.shown_moves()) is some(hint) {
+  while game.visit.hint() is some(hint) {
     match hint {
       :play(move) => game.play(move)
       :rewind(count) => game.show_turn(game.visit.shown_turn - count)
@@ -669,7 +669,7 @@ test "the cues and ║ stay while she's rewound, and follow a revision" {
 }
 
 test "hints go by the moves up to the shown turn" {
-  expect screen_after(1, "dddddsddh").contains("rewind 4 turns with [.")
+  expect screen_after(1, "dddddsddh").contains("Hint: go right →.")
   expect screen_after(1, "dddddsddh[[[[").contains("Hint: go down ↓.")
   keys = "dddddsddh[[[[s"
   expect standing_after(1, keys) == "ddddssdd, turn 5 of 8"
@@ -692,6 +692,34 @@ fn hinted_keys(screen: Str) -> Text {
 
   count = hint.cut_text("rewind ").1?.cut(' ').0.to_int() else panic("there's no hint")
   "[".repeat(count)
+}
+
+// Follows the hints that are on the screen after these keys. Returns the keys that they asked for,
+// and what's said at the exit, as in "wd: Crossed in 9 turns".
+fn hinted_way(number: RoomNumber, keys: Str, seed: Int = 2027) -> Text {
+  var game = type_in(number, keys, seed: seed).0, session = ui.Session.new((80, 24)), way = ""
+  for _ in 0..100 {
+    screen = render(edit session, edit game)
+    if screen.contains("Crossed in") {
+      return "{way}: {screen.lines()[message_top].trim().cut(',').0}"
+    }
+
+    way += hinted_keys(screen)
+    session.send_keys(hinted_keys(screen))
+  }
+
+  panic("the hints go on and on: {way}")
+}
+
+test "one step from the exit, the hint is that step" {
+  expect screen_after(1, "dddddsddh").lines()[message_top].trim()
+    == "Hint: go right →. Press h to hide hints."
+  expect hinted_way(1, "dddddsddh") == "d: Crossed in 9 turns"
+}
+
+test "of two shortest ways, the hints take the room's own, or else the first" {
+  expect hinted_way(1, "ddddsssh") == "wwdddd: Crossed in 13 turns"
+  expect type_in(9, "waawasawdddwdddwsh", seed: 0).1.contains("Hint: go right →.")
 }
 
 test "doing what the screen's hints say crosses the room, after any keys" (
