@@ -47,9 +47,12 @@ Whichever turn you're on, `u` brings back the walk and the shown turn from just 
 Hints go by the moves up to the shown turn, and so by where everyone stands and which doors are open on that turn.
 
 - **If every door is open,** the hint is the first step of a shortest way to the exit. A door that the ruler shows opening later isn't open yet.
+- **If your next step would open a door** that resting wouldn't, the hint is that step. It may be any of the room's doors.
 - **Anywhere else,** it's the next move of the walk that the room was built around, or how far to rewind to rejoin that walk.
 
 If several steps qualify, you get the room's own next move if you're on its walk and that's one of them, and otherwise the first of up, down, left and right.
+
+There's one exception, so that the hints never go round in circles. While you're on the room's own walk, a door's step that leaves it is hinted only if that step and the hints after it open every door. Otherwise they would rewind, and give you the same step again.
 
 ## How we know that it works
 **Proved,** of the rules (src/crossing.stet and src/app.stet):

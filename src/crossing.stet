@@ -204,6 +204,13 @@ pub fn Crossing.advance(edit self, move: Move) {
   }
 }
 
+// How things would stand if the player made that move.
+pub fn Crossing.after(self, move: Move) -> Crossing {
+  var next = copy self
+  next.advance(move)
+  next
+}
+
 // Takes back the latest turn, if there is one.
 pub fn Crossing.undo(edit self) {
   claim @room == old @room and @walk == (old @walk)[..max((old @walk).size - 1, 0)]

@@ -42,6 +42,51 @@ test "of two shortest ways, the room's own comes first, but only while she's on 
   expect hint_after(given, "→·→→") == :play(:down)
 }
 
+test "of two steps that open a door, the room's own comes first, but only while she's on its walk" {
+  given = read_puzzle(["C#hq", "@C1>"], ["C"], "→→→")
+  expect hint_after(given, "") == :play(:right) and hint_after(given, "·") == :play(:up)
+}
+
+test "a step isn't hinted for a door that the echoes open anyway, but it is for another" {
+  // After a move right, ½ sounds E on the next turn.
+  given = read_puzzle(["@.1C2>", "#E####", "####hE", "q#####"], ["E", "C"], "·→··→→→→")
+  expect hint_after(given, "→") == :rewind(1)
+  other = read_puzzle(["@.1C2>", "#C####", "####hE", "q#####"], ["E", "C"], "·→··→→→→")
+  expect hint_after(other, "→") == :play(:down)
+}
+
+test "the step may open a later door, while an earlier one is shut" {
+  given = read_puzzle(["E#hq##", "@C1E2>"], ["C", "E"], "→→→→→")
+  expect hint_after(given, "·") == :play(:up)
+}
+
+test "a step leaves the room's own walk if the hints then open every door" {
+  expect follow(read_puzzle(["@C1>", "hq##"], ["C"], "··→→→"), []) == read_walk("→→→")
+  expect follow(read_puzzle(["@CE12>", "hq####"], ["C", "E"], "··→→→→→"), []) == read_walk("→→→→→")
+}
+
+test "but not if they would rewind to give that step again" {
+  given = read_puzzle(["@C1E2>", "hq####"], ["C", "E"], "··→→→→→")
+  expect follow(given, []) == given.walk
+}
+
+test "if the first step would go in a circle, another may not" {
+  given = read_puzzle(["C#hq##", "@CE12>"], ["C", "E"], "··→→→→→")
+  expect follow(given, []) == read_walk("→→→→→")
+}
+
+test "what counts is where the hints go next, and not where she could" {
+  // After C, she could open both other doors by going right twice. The hint there is to go up.
+  given = read_puzzle(["#E#hq###", "@CEG123>"], ["C", "E", "G"], "·→→→→→→→")
+  expect hint_after(given, "→") == :play(:up) and follow(given, []) == given.walk
+}
+
+test "the hints are the model's, and cross a room that's crowded with chimes" (start: List<Move>) {
+  map = ["@CEG####", "GEhC123>", "CGqE####"]
+  given = read_puzzle(map, ["CE", "EG", "CG"], "·→↓←←→→→↑←→↓→→→→")
+  _ = follow(given, start.first_items(20))
+}
+
 // Leaves the room's own walk on each of its turns, by up to 5 random moves.
 fn check_detours(given: Puzzle, seed: Int) {
   var rng = random.new(seed)

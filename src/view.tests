@@ -722,6 +722,44 @@ test "of two shortest ways, the hints take the room's own, or else the first" {
   expect type_in(9, "waawasawdddwdddwsh", seed: 0).1.contains("Hint: go right →.")
 }
 
+test "if one step opens a door, the hint is that step" {
+  expect screen_after(2, "dddsah").lines()[message_top].trim()
+    == "Hint: go up ↑. Press h to hide hints."
+  expect type_in(2, "dddsahw").0.visit.crossing.opened_on == [some(6)]
+  expect hinted_way(2, "dddsah") == "wddddd: Crossed in 11 turns"
+}
+
+test "no step opens the door if she's already standing on its note" {
+  expect screen_after(1, "d.dddh").contains("rewind 4 turns with [.")
+}
+
+test "a door that opens after the shown turn isn't open yet" {
+  expect screen_after(1, "adddwdh").contains("Hint: go down ↓.")
+  expect screen_after(1, "adddwdh[").contains("Hint: go right →.")
+  expect screen_after(1, "adddwdh[[").contains("rewind 4 turns with [.")
+}
+
+test "the step may open the first of two doors" {
+  expect screen_after(5, "ssdddh").contains("Hint: go down ↓.")
+  expect type_in(5, "ssdddhs").0.visit.crossing.opened_on == [some(6), none]
+  expect hinted_way(5, "ssdddh") == "s[[[[[[dsssddwwsddddsddwdd: Crossed in 19 turns"
+}
+
+test "or the last of three" {
+  keys = "ssdwdwasdwdddwddsssawddwdddh"
+  expect type_in(18, "{keys}s", seed: 6).0.visit.crossing.opened_on[2] == 28
+  expect hinted_way(18, keys, seed: 6) == "swwddd: Crossed in 33 turns"
+}
+
+test "a door's step isn't hinted if the next hint would only take it back" {
+  expect type_in(11, "dd", seed: 20).0.visit.crossing.opened_on == [some(2), none]
+  expect type_in(11, "ddh", seed: 20).1.contains("rewind 1 turn with [.")
+  expect type_in(11, "dh", seed: 20).1.contains("Hint: go down ↓.")
+  own = App.new(20, 11).visit.puzzle.walk
+  expect hinted_way(11, "h", seed: 20)
+    == "{as_keys(own).replace(".", " ")}: Crossed in {own.size} turns"
+}
+
 test "doing what the screen's hints say crosses the room, after any keys" (
   choices: List<u8>,
   lesson: u8,
@@ -732,9 +770,17 @@ test "doing what the screen's hints say crosses the room, after any keys" (
   session.send_keys(
     choices.first_items(20).map(choice => "{pool[choice % pool.size]}").join("") + "h"
   )
-  for _ in 0..=game.visit.puzzle.par() {
+  given = copy game.visit.puzzle
+  for _ in 0..given.par() + given.room.doors.size {
     screen = render(edit session, edit game)
-    if not screen.contains("Crossed in") { session.send_keys(hinted_keys(screen)) }
+    if screen.contains("Crossed in") { break }
+    expect hinted_keys(screen)
+      == match model.hint(given.room, given.walk, game.visit.shown_moves()) {
+        :play(move) => as_keys([move]).replace(".", " ")
+        :rewind(count) => "[".repeat(count)
+      }
+
+    session.send_keys(hinted_keys(screen))
   }
 
   expect render(edit session, edit game).contains("Crossed in")
