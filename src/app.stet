@@ -66,7 +66,7 @@ pub type App {
   elsewhere: Map<RoomNumber, Frozen<Visit>> = Map(),
   // How far the latest turn's ripples have spread. It's none once they've died away.
   pub readonly ripple_radius: Radius? = none,
-  pub shows_hint: Bool = false,
+  pub readonly shows_hint: Bool = false,
   pub shows_help: Bool = false,
 }
 
@@ -167,6 +167,13 @@ pub fn App.spread_ripples(edit self) {
   claim self == App { ..old self, ripple_radius: @ripple_radius }
 
   if @ripple_radius is some(radius) { @ripple_radius = Radius.of(radius + 1) }
+}
+
+pub fn App.toggle_hints(edit self) {
+  // Nothing else changes: not a walk, nor a shown turn, nor what can be undone.
+  claim identical(self, App { ..old self, shows_hint: not old @shows_hint })
+
+  @shows_hint = not @shows_hint
 }
 
 // Takes back the room's latest change, if there is one, whichever turn is shown.

@@ -104,7 +104,7 @@ fn handle_game_keys(edit game: App) {
   if is_typed('r') { game.restart() }
   if is_typed('n') or (game.visit.is_crossed() and ui.is_pressed(:enter)) { game.next_room() }
   if is_typed('p') { game.previous_room() }
-  if is_typed('h') { game.shows_hint = not game.shows_hint }
+  if is_typed('h') { game.toggle_hints() }
 }
 
 fn is_typed(letter: Char) -> Bool { ui.is_pressed(:char(letter)) }

@@ -300,6 +300,18 @@ test "h shows and hides hints" {
   expect not screen_after(2, "hh").contains("Hint") and not screen_after(2, "hn").contains("Hint")
 }
 
+test "showing and hiding hints between any keys changes nothing in the room" (
+  presses: List<(u8, Bool)>,
+) {
+  var plain = "", with_hints = ""
+  for (choice, toggles) in presses.first_items(12) {
+    plain += phrases[choice % phrases.size]
+    with_hints += phrases[choice % phrases.size] + if toggles { "h" } else { "" }
+  }
+
+  expect type_in(1, with_hints).0.visit == type_in(1, plain).0.visit
+}
+
 test "following the hints crosses a room from wherever the player has wandered" {
   var game = App.new(2027, each(1..=8))
   for move in read_walk(each("", "→→↓←·↑↑→→→→→")) { game.play(move) }
@@ -487,7 +499,7 @@ test "nor in the generated rooms, which have dim chimes" {
 
 test "nor on any walk, with the hints on" (walk: List<Move>, lesson: u8) {
   var game = App.new(2027, 1 + lesson % lessons.count)
-  game.shows_hint = true
+  game.toggle_hints()
   for move in walk.first_items(30) { game.play(move) }
   check_colors(edit game)
 }

@@ -79,6 +79,20 @@ fn main() {
 
   terminal.add(`uuu}[`.bytes)
   wait_for(terminal, edit screen, "turn 2999 of 3000 · par")
+
+  // Rewind that walk with hints shown, and then one as long in the first room, whose door is open.
+  terminal.add("h{"[".repeat(200)}".bytes)
+  wait_for(terminal, edit screen, "turn 2799 of 3000 · par")
+  wait_for(terminal, edit screen, "Hint: your walk may work")
+  terminal.add("{"p".repeat(17)}rddddh".bytes)
+  for batch in 1..=15 {
+    terminal.add("sw".repeat(100).bytes)
+    wait_for(terminal, edit screen, "turn {4 + batch * 200} · par")
+  }
+
+  terminal.add("[".repeat(200).bytes)
+  wait_for(terminal, edit screen, "turn 2804 of 3004 · par")
+  wait_for(terminal, edit screen, "Hint: go down ↓.")
   terminal.add("q".bytes)
 
   // Read to the end, since it can't end while the terminal's buffer is full.
