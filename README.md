@@ -55,7 +55,7 @@ If several steps qualify, you get the room's own next move if you're on its walk
 There's one exception, so that the hints never go round in circles. While you're on the room's own walk, a door's step that leaves it is hinted only if that step and the hints after it open every door. Otherwise they would rewind, and give you the same step again.
 
 ## How we know that it works
-**Proved,** of the rules (src/crossing.stet and src/app.stet):
+**Proved,** of the rules (src/crossing.stet, src/hints.stet and src/app.stet):
 - Each echo performs your moves in order, one every second or fourth turn, and skips none.
 - A door opens exactly when figures step onto all its notes in one turn, and no later move shuts it.
 - A figure whose turn it is moves one tile the way that its move points, unless it rests or a wall or a shut door absorbs the move. Nobody else moves.
@@ -65,7 +65,10 @@ There's one exception, so that the hints never go round in circles. While you're
 - However you came by a walk, typing its moves afresh gives the same steps, notes and doors. The hall and the strip of its last turn are drawn from those.
 - Undoing a move, a revision or a restart puts everything back as it was just before, including the shown turn, any dropped moves and what can be undone next, except that the ripples stop. That holds whichever turn you've gone to since.
 - Changing rooms keeps each room's walk, its shown turn and all that can be undone in it. Moving, rewinding, revising, undoing and restarting never change rooms, or touch another room.
-- From any walk and any turn, doing as the hints say crosses the room. It takes at most one more hint than par.
+- The hint is chosen as [Hints](#hints) says, with its order among steps and its one exception.
+- From any walk and any turn, doing as the hints say crosses the room. It takes no more hints than par, plus two for each door, plus the distance to the exit from the farthest tile.
+- Once every door is open on the shown turn, doing as the hints say crosses the room, and no other moves from that turn cross it sooner.
+- Showing or hiding hints changes nothing else: no walk, no shown turn and nothing that can be undone.
 
 **Proved,** of the forecast that the strip and the trails are drawn from (src/forecast.stet):
 - It has every move that you've made, for each figure, on the turn on which that figure performs it.
@@ -77,14 +80,16 @@ There's one exception, so that the hints never go round in circles. While you're
 **Checked whenever a room is made,** whether it's a lesson or generated (src/puzzle.stet):
 - Its own walk opens every door and ends at the exit.
 - Each door bars the way to the exit. It's proved that in a room which passes this check, no walk reaches the exit while any door is shut.
+- The distances to the exit, which the hints go by, are the shortest, and cover every tile that you can get to.
 
-A lesson that failed would stop the build, and a generated room would panic before it was shown. It's also proved that a hint gives the next move of the room's own walk, or rewinds just far enough to rejoin it.
+A lesson that failed would stop the build, and a generated room would panic before it was shown. It's also proved that where no step qualifies, a hint gives the next move of the room's own walk, or rewinds just far enough to rejoin it.
 
 The proofs are about calls that return. They don't rule out a panic, and they stop short of the screen.
 
 **Only tested:**
 - What's drawn. The hall's doors, chimes, figures and trails, and the strip's ruler, lanes and caption, are compared with a plain model of the rules (src/model.tests), on every turn of the lessons and on random walks in a crowded room. Those walks also check that each step happens as it's shown, up to the first `║`.
-- What's drawn while you're rewound. The strip and its marked move are compared with the model on each earlier turn of the lessons, and on random walks. Random keys are compared with a model of rewinding, revising and undo, and the hall with the one that typing afresh shows. The hints are read off the screen and followed.
+- What's drawn while you're rewound. The strip and its marked move are compared with the model on each earlier turn of the lessons, and on random walks. Random keys are compared with a model of rewinding, revising and undo, and the hall with the one that typing afresh shows.
+- The hints' words, and that `h` is their key. They're read off the screen, compared with the model's, and followed. The built program is also run with hints shown on walks of 3,000 moves.
 - The colors, once the ripples have died away. Nothing is drawn in the color of its background. With 16 colors nothing is dark blue on black, sentences are light gray or white, and walls are gray. With more, the advice, the hints and the help have a contrast of at least 4.5 to 1, and the rest has lower floors, except for the echoes' trails.
 - That no cue is missing, and that a turn's cue is for the first door that you could open on it. The cues are compared with a search of the model's walks, and played out.
 - That the generator always comes up with a room, and that its doors open on the turns that the advice names.

@@ -49,7 +49,7 @@ fn Visit.replace_walk(edit self, moves: [Move], shown_turn: Size) {
   // The moves before the one that leads to the shown turn stay, so that turn is never dropped.
   proved require shown_turn <= moves.size and shown_turn <= @crossing.turn()
   proved require every at in 0..shown_turn - 1 { moves[at] == @crossing.walk[at] }
-  claim @puzzle == old @puzzle and @is_revised(old self, moves, shown_turn)
+  claim identical(@puzzle, old @puzzle) and @is_revised(old self, moves, shown_turn)
 
   revised = Crossing.until_exit(@puzzle.room, moves)
   proof is_not_won_early(revised, @crossing)
@@ -263,7 +263,7 @@ spec fn Visit.is_revised(self, before: Visit, moves: [Move], shown_turn: Int) ->
 spec fn App.is_in_same_room(self, before: App) -> Bool {
   @seed == before.seed
     and @number == before.number
-    and @visit.puzzle == before.visit.puzzle
+    and identical(@visit.puzzle, before.visit.puzzle)
     and identical(@elsewhere, before.elsewhere)
 }
 
@@ -366,27 +366,69 @@ fn typed_afresh(original: Visit, take game: App) -> App {
   game
 }
 
-// From any walk and any turn, the hints cross the room. It takes at most one more of them than par.
-fn led_by_hints(take game: App) -> App {
+// From any walk and any turn, the hints cross the room. It takes no more of them than par, two for
+// each door, and the distance to the exit from the farthest spot.
+fn led_by_hints(take game: App, farthest: Size) -> App {
+  proved require hints.is_within(game.visit.puzzle, farthest)
   claim result.visit.is_crossed() and result.is_in_same_room(old game)
 
-  for followed in 0..game.visit.puzzle.par() + 1 {
-    invariant followed == 0
-      or (game.visit.shown_turn >= followed - 1
-        and game.visit.shown_moves().is_prefix_of(game.visit.puzzle.walk))
+  most = game.visit.puzzle.par() + 2 * game.visit.puzzle.room.doors.size + farthest
+  var now = game.visit.shown_crossing()
+  proof hints.has_few_left(game.visit.puzzle, now, farthest)
+  for followed in 0..most {
+    invariant now.room == game.visit.puzzle.room and now.walk == game.visit.shown_moves()
+    invariant game.is_in_same_room(old game)
+    invariant followed + hints.most_left(game.visit.puzzle, now, farthest) <= most
 
-    if game.visit.is_crossed() { return game }
-    match game.visit.puzzle.hint(game.visit.shown_moves()) {
+    if now.is_won() { break }
+    proof is_decided_by_its_walk(now, game.visit.shown_crossing())
+    proof ends_on_the_shown_turn(game.visit, now)
+    now = hints.followed(game.visit.puzzle, now, farthest)
+    match game.visit.hint() {
       some(:play(move)) => game.play(move)
       some(:rewind(count)) => game.show_turn(game.visit.shown_turn - count)
       none => break
     }
   }
 
-  // The moves up to the shown turn are now the room's own walk, so no others can follow them.
-  shown = game.visit.shown_crossing()
-  proof its_own_walk_crosses(game.visit.puzzle, shown)
-  proof is_not_won_early(shown, game.visit.crossing)
-  proof its_own_walk_crosses(game.visit.puzzle, game.visit.crossing)
+  proof hints.has_few_left(game.visit.puzzle, now, farthest)
+  proof ends_on_the_shown_turn(game.visit, now)
   game
+}
+
+// Once every door is open, the hints reach the exit as soon as any other way on from the shown
+// turn.
+fn led_to_the_exit(take game: App, rival: Crossing) -> App {
+  require game.visit.shown_crossing().are_all_doors_open()
+  require rival.room == game.visit.puzzle.room and rival.is_won()
+  proved require game.visit.shown_moves().is_prefix_of(rival.walk)
+  claim result.visit.is_crossed() and result.visit.crossing.turn() <= rival.turn()
+
+  var now = game.visit.shown_crossing()
+  proof puzzle.no_way_is_shorter(game.visit.puzzle, now, rival)
+  for turn in game.visit.shown_turn..rival.turn() {
+    invariant now.room == game.visit.puzzle.room and now.walk == game.visit.shown_moves()
+    invariant game.visit.shown_turn == turn and now.are_all_doors_open()
+    invariant turn + game.visit.puzzle.distance_left(now) <= rival.turn()
+
+    if now.is_won() { break }
+    proof is_decided_by_its_walk(now, game.visit.shown_crossing())
+    some(:play(step)) = game.visit.hint() else break
+    proof ends_on_the_shown_turn(game.visit, now)
+    game.play(step)
+    now = now.after(step)
+  }
+
+  proof puzzle.has_a_way_out(game.visit.puzzle, now)
+  proof ends_on_the_shown_turn(game.visit, now)
+  game
+}
+
+// If she's at the exit on the shown turn, no moves follow it.
+proof fn ends_on_the_shown_turn(visit: Visit, shown: Crossing) {
+  require shown.room == visit.puzzle.room and shown.walk == visit.shown_moves()
+  claim shown.is_won() == visit.is_crossed()
+
+  is_not_won_early(shown, visit.crossing)
+  if shown.walk == visit.crossing.walk { is_decided_by_its_walk(shown, visit.crossing) }
 }

@@ -206,9 +206,25 @@ pub fn Crossing.advance(edit self, move: Move) {
 
 // How things would stand if the player made that move.
 pub fn Crossing.after(self, move: Move) -> Crossing {
+  claim result.room == @room and result.walk == @walk + [move]
+  claim if not @is_blocked(@spot(:lead).after(move)) {
+    result.spot(:lead) == @spot(:lead).after(move)
+  }
+
+  claim every door in 0..@room.doors.size { result.is_open(door) == @is_open_after(move, door) }
+
   var next = copy self
   next.advance(move)
   next
+}
+
+// Whether the door is open already, or figures would step onto all its notes if she made that move.
+pub spec fn Crossing.is_open_after(self, move: Move, door: Int) -> Bool {
+  opaque
+  0 <= door < @room.doors.size
+    and (@is_open(door) or every note in @room.doors[door].chord {
+      any figure: Figure { steps_onto(self, move, figure, note) }
+    })
 }
 
 // Takes back the latest turn, if there is one.
@@ -243,6 +259,14 @@ pub proof fn is_not_won_early(start: Crossing, whole: Crossing) {
     agree_through(start, whole, start.turn())
     prove whole.part(:lead)[start.turn()].from == start.spot(:lead)
   }
+}
+
+// Later moves don't change the steps that she has already taken.
+pub proof fn takes_the_same_steps(start: Crossing, whole: Crossing) {
+  require start.room == whole.room and start.walk.is_prefix_of(whole.walk)
+  claim start.part(:lead).is_prefix_of(whole.part(:lead))
+
+  agree_through(start, whole, start.turn())
 }
 
 pub proof fn undo_restores_everything(before: Crossing, move: Move) {
@@ -306,6 +330,18 @@ spec fn is_true_report(before: Crossing, move: Move, figure: Figure, report: Ste
     and step.to == to
     and step.note == chime_between(before.room, from, to)
     and step.was_absorbed() == (due is not :rest and is_solid(before, from.after(due)))
+}
+
+// Whether the figure steps onto that note once the player has made `move`.
+spec fn steps_onto(before: Crossing, move: Move, figure: Figure, note: Note) -> Bool {
+  due = due_move(before, move, figure) else return false
+  (rows, from) = (before.room.rows, before.spot(figure))
+  (x, y) = (from.x + due.dx, from.y + due.dy)
+  due is not :rest
+    and 0 <= y < rows.size
+    and 0 <= x < rows[y].size
+    and rows[y][x] == :chime(note)
+    and not is_solid(before, Spot { x, y })
 }
 
 // A tile only chimes as a figure steps onto it.

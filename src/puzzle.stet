@@ -1,21 +1,29 @@
 // A room that is known to have a way across, and no way around any of its doors.
-import ./crossing { Crossing, is_decided_by_its_walk }
-import ./room { Door, Move, Room, Spot, has_neighbors }
+part proofs/distances
+
+import ./crossing { Crossing, is_decided_by_its_walk, takes_the_same_steps }
+import ./room { Door, Move, Room, Spot, directions, has_neighbors }
 
 pub type Puzzle {
   pub readonly title: Text,
   pub readonly advice: Text,
   pub readonly room: Room,
   pub readonly walk: List<Move>,
+  // The fewest steps to the exit from each spot, with every door open.
+  pub readonly distances: Map<Spot, Int>,
 }
   claim crosses(@room, @walk)
   claim every door in @room.doors { bars_the_exit(@room, door) }
+  claim lead_to_the_exit(@room, @distances)
 
-// Returns none unless the walk crosses the room, and there's no way around any door.
+// Returns none unless the walk crosses the room, there's no way around any door, and the distances
+// that the hints go by are right.
 pub fn Puzzle.checked(title: Str, advice: Str, take hall: Room, take walk: List<Move>) -> Puzzle? {
   if not crosses(hall, walk) { return none }
   if not hall.doors.all(door => bars_the_exit(hall, door)) { return none }
-  Puzzle { title, advice, room: hall, walk }
+  distances = hall.distances_to_exit()
+  if not lead_to_the_exit(hall, distances) { return none }
+  Puzzle { title, advice, room: hall, walk, distances }
 }
 
 // The number of turns to match. A shorter walk may exist.
@@ -91,4 +99,35 @@ proof fn stays_on_near_side(attempt: Crossing, door: Size, area: Map<Spot, Int>,
     prove has_neighbors(attempt.room, [attempt.room.doors[door].spot], area, step.from)
     prove area.has(step.to)
   }
+}
+
+// Whether these are the fewest steps to an exit, from every spot that the player can get to.
+fn lead_to_the_exit(hall: Room, distances: Map<Spot, Int>) -> Bool {
+  distances.has(hall.doorway(:lead))
+    and distances.all((spot, distance) => fits_its_neighbors(hall, distances, spot, distance))
+}
+
+// No step from the spot gains more than 1, and unless it's an exit, some step does gain 1.
+pub fn fits_its_neighbors(
+  hall: Room,
+  distances: Map<Spot, Int>,
+  spot: Spot,
+  distance: Int,
+) -> Bool {
+  has_no_shortcut = directions.all(step => {
+    hall.tile(spot.after(step)) is :wall
+      or (distances.get(spot.after(step)) is some(next) and next >= distance - 1)
+  })
+
+  has_no_shortcut and match hall.tile(spot) {
+    :wall => false
+    :exit => distance == 0
+    :floor | :chime(_) =>
+      distance > 0 and directions.any(step => distances.get(spot.after(step)) == distance - 1)
+  }
+}
+
+// How far the player is from the exit, if every door counts as open.
+pub spec fn Puzzle.distance_left(self, now: Crossing) -> Int {
+  @distances.get(now.spot(:lead)) else 0
 }
