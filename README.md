@@ -52,44 +52,48 @@ Hints go by the moves up to the shown turn, and so by where everyone stands and 
 
 If several steps qualify, you get the room's own next move if you're on its walk and that's one of them, and otherwise the first of up, down, left and right.
 
-There's one exception, so that the hints never go round in circles. While you're on the room's own walk, a door's step that leaves it is hinted only if that step and the hints after it open every door. Otherwise they would rewind, and give you the same step again.
+There's one exception. While you're on the room's own walk, a door's step that leaves it is hinted only if that step and the hints after it open every door. Otherwise they would rewind, and give you the same step again.
+
+When a hint says to rewind, go back all the turns that it names before you read the next one. In a room with several doors, a hint that shows on the way back can send you forward again, and round in circles (see [REVIEWS.md](REVIEWS.md)).
 
 ## How we know that it works
+The proofs are about the game's state. What the screen shows of it, and which key does what, are only tested. The proofs don't rule out a crash or a hang.
+
 **Proved,** of the rules (src/crossing.stet, src/hints.stet and src/app.stet):
 - Each echo performs your moves in order, one every second or fourth turn, and skips none.
 - A door opens exactly when figures step onto all its notes in one turn, and no later move shuts it.
 - A figure whose turn it is moves one tile the way that its move points, unless it rests or a wall or a shut door absorbs the move. Nobody else moves.
-- The step on record for a turn is what happened on it: the move, the note, and whether it was absorbed.
+- The game's record of each turn is what happened on it: the move, the note, and whether it was absorbed.
 - Going to another turn changes neither your walk nor what can be undone, and never goes past either end.
 - A revision replaces, inserts or deletes just the one move, and drops only the moves that would come after the exit. Typing the marked move again only shows the next turn.
-- However you came by a walk, typing its moves afresh gives the same steps, notes and doors. The hall and the strip of its last turn are drawn from those.
-- Undoing a move, a revision or a restart puts everything back as it was just before, including the shown turn, any dropped moves and what can be undone next, except that the ripples stop. That holds whichever turn you've gone to since.
+- However you came by a walk, typing its moves afresh gives the same steps, notes and doors.
+- Undoing a move, a revision or a restart brings back the walk, with any dropped moves, the shown turn and what can be undone next. That holds whichever turn you've gone to since.
 - Changing rooms keeps each room's walk, its shown turn and all that can be undone in it. Moving, rewinding, revising, undoing and restarting never change rooms, or touch another room.
-- The hint is chosen as [Hints](#hints) says, with its order among steps and its one exception.
-- From any walk and any turn, doing as the hints say crosses the room. It takes no more hints than par, plus two for each door, plus the distance to the exit from the farthest tile.
+- The hint is chosen as [Hints](#hints) says, with its order among steps and its one exception. A hint to rewind goes back just far enough to rejoin the room's own walk.
+- From any walk and any turn, doing as the hints say crosses the room, **if you finish each rewind before you read the next hint.** If you follow a new hint after each `[`, you may never cross it.
+- Followed that way, it takes no more hints than par, plus two for each door, plus the distance to the exit from the farthest tile. A whole rewind counts as one hint.
 - Once every door is open on the shown turn, doing as the hints say crosses the room, and no other moves from that turn cross it sooner.
 - Showing or hiding hints changes nothing else: no walk, no shown turn and nothing that can be undone.
 
 **Proved,** of the forecast that the strip and the trails are drawn from (src/forecast.stet):
 - It has every move that you've made, for each figure, on the turn on which that figure performs it.
-- Whatever you do next, those steps happen as forecast, and the doors that it expects open on their turns. That holds until a door opens on a turn that it didn't expect, which always takes a note from a move that you had yet to make.
-- Until then, if you step onto a cued note on the cued turn, a door opens on that turn.
-- Some walk takes you onto each cued note on its turn, unless a door opens on the way that the forecast didn't expect. This supposes that you aren't standing in a wall.
 - No turn has more than one cue.
+- Whatever moves you add, the following hold until a door opens on a turn that the forecast didn't expect. Only a note from one of those new moves can open a door that way.
+  - The steps happen as forecast, and the doors that it expects open on their turns.
+  - If you step onto a cued note on the cued turn, a door opens on that turn.
+  - Some walk takes you onto each cued note on its turn. This supposes that you aren't standing in a wall.
 
 **Checked whenever a room is made,** whether it's a lesson or generated (src/puzzle.stet):
 - Its own walk opens every door and ends at the exit.
 - Each door bars the way to the exit. It's proved that in a room which passes this check, no walk reaches the exit while any door is shut.
 - The distances to the exit, which the hints go by, are the shortest, and cover every tile that you can get to.
 
-A lesson that failed would stop the build, and a generated room would panic before it was shown. It's also proved that where no step qualifies, a hint gives the next move of the room's own walk, or rewinds just far enough to rejoin it.
-
-The proofs are about calls that return. They don't rule out a panic, and they stop short of the screen.
+A lesson that failed would stop the build, and a generated room would panic before it was shown.
 
 **Only tested:**
 - What's drawn. The hall's doors, chimes, figures and trails, and the strip's ruler, lanes and caption, are compared with a plain model of the rules (src/model.tests), on every turn of the lessons and on random walks in a crowded room. Those walks also check that each step happens as it's shown, up to the first `║`.
 - What's drawn while you're rewound. The strip and its marked move are compared with the model on each earlier turn of the lessons, and on random walks. Random keys are compared with a model of rewinding, revising and undo, and the hall with the one that typing afresh shows.
-- The hints' words, and that `h` is their key. They're read off the screen, compared with the model's, and followed. The built program is also run with hints shown on walks of 3,000 moves.
+- The hints' words, and that `h` is their key. They're read off the screen, compared with the model's, and followed, a whole rewind at a time. The built program is also run with hints shown on walks of 3,000 moves.
 - The colors, once the ripples have died away. Nothing is drawn in the color of its background. With 16 colors nothing is dark blue on black, sentences are light gray or white, and walls are gray. With more, the advice, the hints and the help have a contrast of at least 4.5 to 1, and the rest has lower floors, except for the echoes' trails.
 - That no cue is missing, and that a turn's cue is for the first door that you could open on it. The cues are compared with a search of the model's walks, and played out.
 - That the generator always comes up with a room, and that its doors open on the turns that the advice names.
