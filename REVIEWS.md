@@ -33,3 +33,26 @@ The ticket "Let hints finish what I've nearly done" asks for each of these two h
 - Walks of 3,000 and 12,000 moves with hints shown. A key took about 2 ms, and at most 6 ms.
 - Resizing from 1 by 1 to 1,000 by 500, pasted text, bad UTF-8, Ctrl-Z and `fg`, signals, a closed terminal, and no terminal.
 - Text in its background's color, with 16 and 256 colors, including each echo's trail on each ringing note. It was seen only while ripples were spreading.
+
+## 2027-01-09, a second review, at d5698a5
+It looked where the review above didn't. The code is the same, and the hints still circle in `--room 5` after `ssdddh`.
+
+### Small bug: Backspace doesn't undo on a terminal where it sends Ctrl-H
+**Input.** Room 1, keys `dd`, and then the byte 0x08. That's what Backspace sends by the terminfo of `TERM=vt100`, and on any terminal that's set up for `stty erase ^H`. It was tried with each of those.
+
+**The right answer.** Turn 1. README.md says that "`u`, or Backspace" undoes the latest move, and asks only for a UTF-8 terminal of 80 by 24.
+
+**What it did.** Nothing, and it stayed on turn 2. `u` works, and so does a Backspace that sends 0x7F, as most do.
+
+### For the owner to decide
+- **The hints alone can miss par.** In `--seed 305 --room 19`, press `h` on turn 0 and follow every hint. It ends "Crossed in 34 turns, 2 over par", since a step that opens the last door leaves the room's own walk. The ticket asks for that step, so it isn't a bug. `--seed 1928 --room 18` and `--seed 2295 --room 20` do the same. By a model of the hints, those are the only 3 of 45,605 rooms, and the rest end on par.
+
+### What else was tried, with no bug found
+- The lessons, and rooms 6 to 24 of 2,400 seeds. By a model, each is crossed by its own walk, and a generated room's doors open on the turns that its advice names. No two are the same, and holding `d` crosses none.
+- The trails, the counts of steps that are out of sight, and the rewound caption, against that model, on 7,842 screens of the built program.
+- NOTES.md's gap, that opening a door may change the other echo's lane too. In 53,050 door steps of the model, none delayed or cancelled a door that the ruler showed opening.
+- 600 sittings, each typed in one burst and again with gaps while ripples spread, with every depth of color and with `NO_COLOR`. They ended on the same screen, which Ctrl-L didn't change.
+- `TERM` unset, `dumb`, `linux`, `vt100` and `screen`, a terminal that reports no size, keys typed before the first frame, both encodings of the arrows, the keypad and function keys.
+- In tmux, resizing while suspended or in the help, and `bg` and then `fg`.
+- 1,000 rooms in one sitting, of which the slowest took 0.2 s to make. 10,000 revisions of a walk of 3,000 moves, which took 29 MB, and undoing them all. It uses no CPU while it's idle.
+- Starting again with the options that `q` prints, for a negative seed and a random one.
