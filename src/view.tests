@@ -706,8 +706,8 @@ fn hinted_keys(screen: Str) -> Text {
   "[".repeat(count)
 }
 
-// Follows the hints that are on the screen after these keys. Returns the keys that they asked for,
-// and what's said at the exit, as in "wd: Crossed in 9 turns".
+// Follows the hints that are on the screen after these keys, and reads a new one before every key.
+// Returns the keys that they named, and what's said at the exit, as in "wd: Crossed in 9 turns".
 fn hinted_way(number: RoomNumber, keys: Str, seed: Int = 2027) -> Text {
   var game = type_in(number, keys, seed: seed).0, session = ui.Session.new((80, 24)), way = ""
   for _ in 0..100 {
@@ -716,8 +716,9 @@ fn hinted_way(number: RoomNumber, keys: Str, seed: Int = 2027) -> Text {
       return "{way}: {screen.lines()[message_top].trim().cut(',').0}"
     }
 
-    way += hinted_keys(screen)
-    session.send_keys(hinted_keys(screen))
+    key = hinted_keys(screen).first_bytes(1)
+    way += key
+    session.send_keys(key)
   }
 
   panic("the hints go on and on: {way}")
@@ -751,13 +752,29 @@ test "a door that opens after the shown turn isn't open yet" {
   expect screen_after(1, "adddwdh[[").contains("rewind 4 turns with [.")
 }
 
-test "the step may open the first of two doors" {
-  expect screen_after(5, "ssdddh").contains("Hint: go down ↓.")
-  expect type_in(5, "ssdddhs").0.visit.crossing.opened_on == [some(6), none]
-  expect hinted_way(5, "ssdddh") == "s[[[[[[dsssddwwsddddsddwdd: Crossed in 19 turns"
+test "a step that would open only the first of two doors isn't hinted, and the rewind counts down" {
+  expect type_in(5, "ssddds").0.visit.crossing.opened_on == [some(6), none]
+  expect hinted_way(5, "ssdddh") == "[[[[[dsssddwwsddddsddwdd: Crossed in 19 turns"
+  for presses, turns in ["5 turns", "4 turns", "3 turns", "2 turns", "1 turn"] {
+    expect screen_after(5, "ssdddh" + "[".repeat(presses)).contains("rewind {turns} with [.")
+  }
+
+  expect screen_after(5, "ssdddh[[[[[").contains("Hint: go right →.")
 }
 
-test "or the last of three" {
+test "nor is it one move from the room's own walk" {
+  expect hinted_way(17, "dh", seed: 3).ends_with(": Crossed in 30 turns")
+  expect type_in(17, "dh", seed: 3).1.contains("rewind 1 turn with [.")
+  expect type_in(17, "dh[", seed: 3).1.contains("Hint: go up ↑.")
+}
+
+test "a rewind stops early if a step would open the only door" {
+  expect screen_after(2, "dddsaah").contains("rewind 3 turns with [.")
+  expect screen_after(2, "dddsaah[").contains("Hint: go up ↑.")
+  expect hinted_way(2, "dddsaah") == "[wddddd: Crossed in 11 turns"
+}
+
+test "the step may open the last of three doors" {
   keys = "ssdwdwasdwdddwddsssawddwdddh"
   expect type_in(18, "{keys}s", seed: 6).0.visit.crossing.opened_on[2] == 28
   expect hinted_way(18, keys, seed: 6) == "swwddd: Crossed in 33 turns"
