@@ -366,13 +366,22 @@ fn typed_afresh(original: Visit, take game: App) -> App {
   game
 }
 
-// From any walk and any turn, the hints cross the room. It takes no more of them than par, two for
-// each door, and the distance to the exit from the farthest spot.
+// Presses the one key that the hint names, so a rewind goes back just one turn.
+fn App.follow_hint(edit self) {
+  match @visit.hint() {
+    some(:play(move)) => @play(move)
+    some(:rewind(_)) => @show_turn(@visit.shown_turn - 1)
+    none => {}
+  }
+}
+
+// From any walk and any turn, the hints cross the room, though she reads one before every key. It
+// takes no more keys than the shown turn, par, and the distance to the exit from the farthest spot.
 fn led_by_hints(take game: App, farthest: Size) -> App {
   proved require hints.is_within(game.visit.puzzle, farthest)
   claim result.visit.is_crossed() and result.is_in_same_room(old game)
 
-  most = game.visit.puzzle.par() + 2 * game.visit.puzzle.room.doors.size + farthest
+  most = game.visit.shown_turn + game.visit.puzzle.par() + farthest
   var now = game.visit.shown_crossing()
   proof hints.has_few_left(game.visit.puzzle, now, farthest)
   for followed in 0..most {
@@ -383,16 +392,25 @@ fn led_by_hints(take game: App, farthest: Size) -> App {
     if now.is_won() { break }
     proof is_decided_by_its_walk(now, game.visit.shown_crossing())
     proof ends_on_the_shown_turn(game.visit, now)
-    now = hints.followed(game.visit.puzzle, now, farthest)
-    match game.visit.hint() {
-      some(:play(move)) => game.play(move)
-      some(:rewind(count)) => game.show_turn(game.visit.shown_turn - count)
-      none => break
-    }
+    now = hints.followed(game.visit.puzzle, now)
+    game.follow_hint()
   }
 
   proof hints.has_few_left(game.visit.puzzle, now, farthest)
   proof ends_on_the_shown_turn(game.visit, now)
+  game
+}
+
+// If she moves or rests as a hint says, the next hint isn't to rewind, and so no later one is.
+fn led_onward(take game: App) -> App {
+  require game.visit.hint() is some(:play(_))
+  claim result.visit.hint() is not some(:rewind(_))
+
+  now = game.visit.shown_crossing()
+  proof ends_on_the_shown_turn(game.visit, now)
+  next = hints.followed(game.visit.puzzle, now)
+  game.follow_hint()
+  proof is_decided_by_its_walk(next, game.visit.shown_crossing())
   game
 }
 

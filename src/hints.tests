@@ -12,18 +12,25 @@ fn hint_after(given: Puzzle, arrows: Str) -> Hint? {
   choose(given, Crossing.after_walk(given.room, read_walk(arrows)))
 }
 
-// Follows the hints to the exit, compares each with the model's, and returns the walk that they
-// make.
+// Follows the hints to the exit, one key at a time, compares each with the model's, and returns the
+// walk that they make.
 fn follow(given: Puzzle, start: [Move]) -> List<Move> {
-  var now = Crossing.until_exit(given.room, start), seen = Set<List<Move>>()
+  var now = Crossing.until_exit(given.room, start), has_moved = false
+  var seen = Set<List<Move>>()
   while not now.is_won() {
     expect not seen.has(now.walk)
     seen.add(now.walk)
     hint = choose(given, now) else panic("there's no hint")
     expect hint == model.hint(given.room, given.walk, now.walk)
     match hint {
-      :play(move) => now.advance(move)
-      :rewind(count) => for _ in 0..count { now.undo() }
+      :play(move) => {
+        now.advance(move)
+        has_moved = true
+      }
+      :rewind(_) => {
+        expect not has_moved
+        now.undo()
+      }
     }
   }
 

@@ -319,7 +319,7 @@ test "following the hints crosses a room from wherever the player has wandered" 
   while game.visit.hint() is some(hint) {
     match hint {
       :play(move) => game.play(move)
-      :rewind(count) => game.show_turn(game.visit.shown_turn - count)
+      :rewind(_) => game.show_turn(game.visit.shown_turn - 1)
     }
   }
 
@@ -789,7 +789,7 @@ test "a door's step isn't hinted if the next hint would only take it back" {
     == "{as_keys(own).replace(".", " ")}: Crossed in {own.size} turns"
 }
 
-test "doing what the screen's hints say crosses the room, after any keys" (
+test "pressing each key that the screen's hints name crosses the room, after any keys" (
   choices: List<u8>,
   lesson: u8,
 ) {
@@ -800,7 +800,8 @@ test "doing what the screen's hints say crosses the room, after any keys" (
     choices.first_items(20).map(choice => "{pool[choice % pool.size]}").join("") + "h"
   )
   given = copy game.visit.puzzle
-  for _ in 0..given.par() + given.room.doors.size {
+  _ = render(edit session, edit game)
+  for _ in 0..game.visit.shown_turn + given.par() {
     screen = render(edit session, edit game)
     if screen.contains("Crossed in") { break }
     expect hinted_keys(screen)
@@ -809,7 +810,7 @@ test "doing what the screen's hints say crosses the room, after any keys" (
         :rewind(count) => "[".repeat(count)
       }
 
-    session.send_keys(hinted_keys(screen))
+    session.send_keys(hinted_keys(screen).first_bytes(1))
   }
 
   expect render(edit session, edit game).contains("Crossed in")
