@@ -1,7 +1,7 @@
 # Notes
 
 ## Open questions
-- Should a hint give a door's step where that would go round in circles? In `--seed 20 --room 11` after `d`, the player is on the room's own walk, which goes down. Going right opens the first door, but then the hint is to rewind 1 turn, and then to go right again, without end. That breaks rule 12, so there the hint stays "go down". About 1 generated room in 300 has such a turn.
+None.
 
 ## Rules that must always hold
 1. My echoes perform my moves in order, one every second or fourth turn, and never skip one.
@@ -15,9 +15,10 @@
 9. I can read the advice.
 10. However I came by a walk, its last turn shows just the hall and the strip that typing its moves afresh would.
 11. Looking at other turns never changes my walk.
-12. Doing as the hints say always crosses the room.
+12. From any walk and any turn, I cross the room if I read the hint before every key and press the key that it names, one `[` at a time.
 13. Once every door is open, the hints take me to the exit in as few moves as there can be.
 14. Showing or hiding hints never changes my walk, the shown turn or what I can undo.
+15. Once a hint has told me to move or rest, no later one tells me to rewind, so long as I follow them.
 
 ## Other rules
 - A rest is a move too. It takes a turn, and the echoes repeat it.
@@ -27,10 +28,8 @@
 - Figures pass through each other, and may share a tile.
 - A room is crossed when the player reaches the exit. The echoes needn't.
 - There's no limit on turns. Par is the length of the walk that the room was built around, and can sometimes be beaten.
-- Hints go by the moves up to the shown turn. If every door is open on that turn, the hint is the first step of a shortest way to the exit. If her next step would open a door that resting wouldn't, it's that step.
-- Anywhere else, hints lead along the room's own walk, or back to it by rewinding and never by undo, even if the player's own walk could still work. So a hint may open one of several doors, and the next may rewind past it.
-- If several steps qualify, the hint is the room's own next move if she's on its walk and that's one of them, and otherwise the first of up, down, left and right.
-- A door's step doesn't qualify if the hints after it would rewind to the very turn that it was made from. That's a step that leaves the room's own walk, unless it and the hints that follow open every door.
+- Hints lead back to the room's own walk by rewinding and never by undo, even if the player's own walk could still work.
+- The caption may name a door's step that the hint passes over.
 - The strip and the trails show what happens if the player opens no more doors.
 - A pending step that a shut door would absorb shows ║, even if the door can't open in time. A step into a wall shows ×, as does any absorbed step on a turn that's been played. If the door opens first, later steps may change, in the other echo's lane too.
 - The strip cues a chord that lacks only her note, if she can step onto it on that turn. Her way may pass doors that are open, or that the ruler shows opening before the turn on which she'd step into them.

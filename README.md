@@ -47,14 +47,10 @@ Whichever turn you're on, `u` brings back the walk and the shown turn from just 
 Hints go by the moves up to the shown turn, and so by where everyone stands and which doors are open on that turn.
 
 - **If every door is open,** the hint is the first step of a shortest way to the exit. A door that the ruler shows opening later isn't open yet.
-- **If your next step would open a door** that resting wouldn't, the hint is that step. It may be any of the room's doors.
+- **If your next step would leave every door open,** and resting wouldn't, the hint is that step.
 - **Anywhere else,** it's the next move of the walk that the room was built around, or how far to rewind to rejoin that walk.
 
 If several steps qualify, you get the room's own next move if you're on its walk and that's one of them, and otherwise the first of up, down, left and right.
-
-There's one exception. While you're on the room's own walk, a door's step that leaves it is hinted only if that step and the hints after it open every door. Otherwise they would rewind, and give you the same step again.
-
-When a hint says to rewind, go back all the turns that it names before you read the next one. In a room with several doors, a hint that shows on the way back can send you forward again, and round in circles (see [REVIEWS.md](REVIEWS.md)).
 
 ## How we know that it works
 The proofs are about the game's state. What the screen shows of it, and which key does what, are only tested. The proofs don't rule out a crash or a hang.
@@ -69,9 +65,9 @@ The proofs are about the game's state. What the screen shows of it, and which ke
 - However you came by a walk, typing its moves afresh gives the same steps, notes and doors.
 - Undoing a move, a revision or a restart brings back the walk, with any dropped moves, the shown turn and what can be undone next. That holds whichever turn you've gone to since.
 - Changing rooms keeps each room's walk, its shown turn and all that can be undone in it. Moving, rewinding, revising, undoing and restarting never change rooms, or touch another room.
-- The hint is chosen as [Hints](#hints) says, with its order among steps and its one exception. A hint to rewind goes back just far enough to rejoin the room's own walk.
-- From any walk and any turn, doing as the hints say crosses the room, **if you finish each rewind before you read the next hint.** If you follow a new hint after each `[`, you may never cross it.
-- Followed that way, it takes no more hints than par, plus two for each door, plus the distance to the exit from the farthest tile. A whole rewind counts as one hint.
+- The hint is chosen as [Hints](#hints) says, with its order among steps. A hint to rewind names just enough turns to rejoin the room's own walk.
+- From any walk and any turn, you cross the room if you read the hint before every key and do as it says, rewinding one turn at a time. It takes no more keys than the shown turn, plus par, plus the distance to the exit from the farthest tile.
+- Once you've moved or rested as a hint said, no later one says to rewind, so long as you follow them.
 - Once every door is open on the shown turn, doing as the hints say crosses the room, and no other moves from that turn cross it sooner.
 - Showing or hiding hints changes nothing else: no walk, no shown turn and nothing that can be undone.
 
@@ -93,7 +89,7 @@ A lesson that failed would stop the build, and a generated room would panic befo
 **Only tested:**
 - What's drawn. The hall's doors, chimes, figures and trails, and the strip's ruler, lanes and caption, are compared with a plain model of the rules (src/model.tests), on every turn of the lessons and on random walks in a crowded room. Those walks also check that each step happens as it's shown, up to the first `║`.
 - What's drawn while you're rewound. The strip and its marked move are compared with the model on each earlier turn of the lessons, and on random walks. Random keys are compared with a model of rewinding, revising and undo, and the hall with the one that typing afresh shows.
-- The hints' words, and that `h` is their key. They're read off the screen, compared with the model's, and followed, a whole rewind at a time. The built program is also run with hints shown on walks of 3,000 moves.
+- The hints' words, and that `h` is their key. They're read off the screen, compared with the model's, and followed key by key. The built program is also run with hints shown on walks of 3,000 moves.
 - The colors, once the ripples have died away. Nothing is drawn in the color of its background. With 16 colors nothing is dark blue on black, sentences are light gray or white, and walls are gray. With more, the advice, the hints and the help have a contrast of at least 4.5 to 1, and the rest has lower floors, except for the echoes' trails.
 - That no cue is missing, and that a turn's cue is for the first door that you could open on it. The cues are compared with a search of the model's walks, and played out.
 - That the generator always comes up with a room, and that its doors open on the turns that the advice names.

@@ -2,7 +2,7 @@
 // room's own walk.
 part proofs/hints
 
-import ./crossing { Crossing, is_decided_by_its_walk }
+import ./crossing { Crossing }
 import ./puzzle { Hint, Puzzle, has_a_way_out, its_own_walk_crosses }
 import ./room { Move, directions }
 
@@ -22,23 +22,22 @@ pub fn choose(given: Puzzle, now: Crossing) -> Hint? {
   if now.is_won() { return none }
   proof has_a_way_out(given, now)
   usual = given.hint(now.walk)
-  if usual is some(:play(own)) and qualifies(given, now, usual, own) { return usual }
+  if usual is some(:play(own)) and qualifies(given, now, own) { return usual }
   for step in directions {
-    if qualifies(given, now, usual, step) { return :play(step) }
+    if qualifies(given, now, step) { return :play(step) }
   }
 
   usual
 }
 
-fn qualifies(given: Puzzle, now: Crossing, usual: Hint?, step: Move) -> Bool {
-  claim result == is_qualified(given, now, usual, step)
+fn qualifies(given: Puzzle, now: Crossing, step: Move) -> Bool {
+  claim result == is_qualified(given, now, step)
 
-  if now.are_all_doors_open() { return nears_the_exit(given, now, step) }
-
-  // If a step took her off the room's own walk and the hints then left a door shut, they would
-  // rewind to this turn and give that step again, without end.
-  leaves_own_walk = usual is some(:play(own)) and step != own
-  opens_a_door(now, step) and (not leaves_own_walk or opens_the_rest(now, step))
+  if now.are_all_doors_open() {
+    nears_the_exit(given, now, step)
+  } else {
+    opens_the_rest(now, step)
+  }
 }
 
 // Whether the step begins a shortest way to the exit, once every door is open.
@@ -50,45 +49,28 @@ fn nears_the_exit(given: Puzzle, now: Crossing, step: Move) -> Bool {
   given.distances.get(from.after(step)) == distance - 1
 }
 
-// Whether the step would open a door on the next turn, and resting wouldn't open that door.
-fn opens_a_door(now: Crossing, step: Move) -> Bool {
-  claim result == is_door_step(now, step)
-
-  (stepped, rested) = (now.after(step), now.after(:rest))
-  any door in 0..now.room.doors.size { stepped.is_open(door) and not rested.is_open(door) }
-}
-
-// Whether every door opens if she takes this step, and then the first that opens a door on each
-// turn, as the hints do off the room's own walk.
+// Whether the step would leave every door open on the next turn, and resting wouldn't. Opening just
+// some of them won't do, since the next hint could then be to take that step back.
 fn opens_the_rest(now: Crossing, step: Move) -> Bool {
-  proved require is_door_step(now, step)
-  claim result == is_finishing(now, step)
+  claim result == (is_all_open_after(now, step) and not is_all_open_after(now, :rest))
 
-  next = now.after(step)
-  proof goes_by_what_comes_next(now, step, next)
-  if next.are_all_doors_open() { return true }
-  for following in directions {
-    if opens_a_door(next, following) { return opens_the_rest(next, following) }
-  }
-
-  false
+  now.after(step).are_all_doors_open() and not now.after(:rest).are_all_doors_open()
 }
 
 // The hint is the usual one if that qualifies, or else the first step that does, or else the usual
 // one after all.
 spec fn is_chosen(given: Puzzle, now: Crossing, usual: Hint?, hint: Hint?) -> Bool {
-  if usual is some(:play(own)) and is_qualified(given, now, usual, own) { return hint == usual }
-  if is_qualified(given, now, usual, :up) { return hint == :play(:up) }
-  if is_qualified(given, now, usual, :down) { return hint == :play(:down) }
-  if is_qualified(given, now, usual, :left) { return hint == :play(:left) }
-  if is_qualified(given, now, usual, :right) { return hint == :play(:right) }
+  if usual is some(:play(own)) and is_qualified(given, now, own) { return hint == usual }
+  if is_qualified(given, now, :up) { return hint == :play(:up) }
+  if is_qualified(given, now, :down) { return hint == :play(:down) }
+  if is_qualified(given, now, :left) { return hint == :play(:left) }
+  if is_qualified(given, now, :right) { return hint == :play(:right) }
   hint == usual
 }
 
-spec fn is_qualified(given: Puzzle, now: Crossing, usual: Hint?, step: Move) -> Bool {
+spec fn is_qualified(given: Puzzle, now: Crossing, step: Move) -> Bool {
   if now.are_all_doors_open() { return is_nearer(given, now, step) }
-  is_door_step(now, step)
-    and (usual is not some(:play(_)) or usual == :play(step) or is_finishing(now, step))
+  is_all_open_after(now, step) and not is_all_open_after(now, :rest)
 }
 
 spec fn is_nearer(given: Puzzle, now: Crossing, step: Move) -> Bool {
@@ -96,31 +78,6 @@ spec fn is_nearer(given: Puzzle, now: Crossing, step: Move) -> Bool {
     and distance == given.distance_left(now) - 1
 }
 
-spec fn is_door_step(now: Crossing, step: Move) -> Bool {
-  opaque
-  any door in 0..now.room.doors.size {
-    now.is_open_after(step, door) and not now.is_open_after(:rest, door)
-  }
+spec fn is_all_open_after(now: Crossing, move: Move) -> Bool {
+  every door in 0..now.room.doors.size { now.is_open_after(move, door) }
 }
-
-spec fn first_door_step(now: Crossing) -> Move? {
-  directions.first_where(step => is_door_step(now, step))
-}
-
-// Whether this step, and the first door step of each turn after it, leave no door shut.
-spec fn is_finishing(now: Crossing, step: Move) -> Bool {
-  decreases shut_doors(now)
-
-  any next: Crossing {
-    comes_next(now, step, next)
-      and shut_doors(next) < shut_doors(now)
-      and (next.are_all_doors_open()
-        or (first_door_step(next) is some(following) and is_finishing(next, following)))
-  }
-}
-
-spec fn comes_next(now: Crossing, step: Move, next: Crossing) -> Bool {
-  next.room == now.room and next.walk == now.walk + [step]
-}
-
-spec fn shut_doors(now: Crossing) -> Int { now.opened_on.count(turn => turn is none) }

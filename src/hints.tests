@@ -62,30 +62,29 @@ test "a step isn't hinted for a door that the echoes open anyway, but it is for 
   expect hint_after(other, "→") == :play(:down)
 }
 
-test "the step may open a later door, while an earlier one is shut" {
+test "nor if they open the last door anyway" {
+  given = read_puzzle(["@.1>", "#E##", "##hE", "q###"], ["E"], "·→··→→")
+  expect hint_after(given, "→") == :rewind(1)
+}
+
+test "a step that would leave a door shut isn't hinted" {
   given = read_puzzle(["E#hq##", "@C1E2>"], ["C", "E"], "→→→→→")
-  expect hint_after(given, "·") == :play(:up)
+  expect hint_after(given, "·") == :rewind(1)
 }
 
-test "a step leaves the room's own walk if the hints then open every door" {
-  expect follow(read_puzzle(["@C1>", "hq##"], ["C"], "··→→→"), []) == read_walk("→→→")
-  expect follow(read_puzzle(["@CE12>", "hq####"], ["C", "E"], "··→→→→→"), []) == read_walk("→→→→→")
-}
-
-test "but not if they would rewind to give that step again" {
-  given = read_puzzle(["@C1E2>", "hq####"], ["C", "E"], "··→→→→→")
-  expect follow(given, []) == given.walk
-}
-
-test "if the first step would go in a circle, another may not" {
-  given = read_puzzle(["C#hq##", "@CE12>"], ["C", "E"], "··→→→→→")
-  expect follow(given, []) == read_walk("→→→→→")
-}
-
-test "what counts is where the hints go next, and not where she could" {
-  // After C, she could open both other doors by going right twice. The hint there is to go up.
+test "not even if her next steps could open the others" {
   given = read_puzzle(["#E#hq###", "@CEG123>"], ["C", "E", "G"], "·→→→→→→→")
-  expect hint_after(given, "→") == :play(:up) and follow(given, []) == given.walk
+  expect hint_after(given, "→") == :rewind(1) and follow(given, []) == given.walk
+}
+
+test "a step leaves the room's own walk if it opens every door" {
+  expect follow(read_puzzle(["@C1>", "hq##"], ["C"], "··→→→"), []) == read_walk("→→→")
+}
+
+test "but not if it opens just one of them" {
+  map = each(["@C1E2>", "hq####"], ["@CE12>", "hq####"], ["C#hq##", "@CE12>"])
+  given = read_puzzle(map, ["C", "E"], "··→→→→→")
+  expect follow(given, []) == given.walk
 }
 
 test "the hints are the model's, and cross a room that's crowded with chimes" (start: List<Move>) {

@@ -151,8 +151,7 @@ const steps_in_order: List<Move> = [:up, :down, :left, :right]
 // `own`.
 pub fn hint(hall: Room, own: [Move], moves: [Move]) -> Hint {
   steps = steps_in_order.filter(step => {
-    begins_a_shortest_way(hall, moves, step)
-      or (opens_a_door(hall, moves, step) and not goes_in_a_circle(hall, own, moves, step))
+    begins_a_shortest_way(hall, moves, step) or leaves_every_door_open(hall, moves, step)
   })
 
   usual = usual_hint(own, moves)
@@ -167,22 +166,9 @@ fn usual_hint(own: [Move], moves: [Move]) -> Hint {
 
 fn scene_after(hall: Room, moves: [Move]) -> Scene { play_out(hall, moves)[moves.size] }
 
-fn opens_a_door(hall: Room, moves: [Move], step: Move) -> Bool {
+fn leaves_every_door_open(hall: Room, moves: [Move], step: Move) -> Bool {
   (stepped, rested) = (scene_after(hall, moves + [step]), scene_after(hall, moves + [Move.rest]))
-  any door in 0..hall.doors.size { stepped.is_open[door] and not rested.is_open[door] }
-}
-
-// Whether the hints after that step would rewind to the turn that it was made from.
-fn goes_in_a_circle(hall: Room, own: [Move], moves: [Move], step: Move) -> Bool {
-  var walk = moves + [step]
-  while scene_after(hall, walk).is_open.has(false) {
-    match hint(hall, own, walk) {
-      :play(move) => walk.push(move)
-      :rewind(count) => return walk.size - count == moves.size
-    }
-  }
-
-  false
+  not stepped.is_open.has(false) and rested.is_open.has(false)
 }
 
 fn begins_a_shortest_way(hall: Room, moves: [Move], step: Move) -> Bool {

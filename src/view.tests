@@ -780,10 +780,11 @@ test "the step may open the last of three doors" {
   expect hinted_way(18, keys, seed: 6) == "swwddd: Crossed in 33 turns"
 }
 
-test "a door's step isn't hinted if the next hint would only take it back" {
+test "the caption may name a door's step that the hint passes over" {
   expect type_in(11, "dd", seed: 20).0.visit.crossing.opened_on == [some(2), none]
   expect type_in(11, "ddh", seed: 20).1.contains("rewind 1 turn with [.")
-  expect type_in(11, "dh", seed: 20).1.contains("Hint: go down ↓.")
+  screen = type_in(11, "dh", seed: 20).1
+  expect screen.contains("step onto C with your next move.") and screen.contains("Hint: go down ↓.")
   own = App.new(20, 11).visit.puzzle.walk
   expect hinted_way(11, "h", seed: 20)
     == "{as_keys(own).replace(".", " ")}: Crossed in {own.size} turns"

@@ -1,30 +1,6 @@
 // Shows that the hints never go round in circles, by a count that each of them lowers.
 part of hints
 
-spec fn has_doors_after(now: Crossing, step: Move, next: Crossing) -> Bool {
-  comes_next(now, step, next)
-    and every door in 0..now.room.doors.size { next.is_open(door) == now.is_open_after(step, door) }
-}
-
-proof fn leaves_fewer_shut(now: Crossing, step: Move, next: Crossing) {
-  require is_door_step(now, step) and has_doors_after(now, step, next)
-  claim shut_doors(next) < shut_doors(now)
-}
-
-proof fn goes_by_what_comes_next(now: Crossing, step: Move, next: Crossing) {
-  require is_door_step(now, step) and has_doors_after(now, step, next)
-  claim is_finishing(now, step)
-    == (next.are_all_doors_open()
-      or (first_door_step(next) is some(following) and is_finishing(next, following)))
-
-  leaves_fewer_shut(now, step, next)
-  prove every other: Crossing {
-    if comes_next(now, step, other) { other == next }
-  } by {
-    is_decided_by_its_walk(other, next)
-  }
-}
-
 // At most this many keys lead to the exit, if no spot is further from it than `farthest`. She may
 // rewind as far as turn 0, and then come the room's own walk and the way out.
 pub spec fn most_left(given: Puzzle, now: Crossing, farthest: Int) -> Int {
