@@ -780,6 +780,18 @@ test "the step may open the last of three doors" {
   expect hinted_way(18, keys, seed: 6) == "swwddd: Crossed in 33 turns"
 }
 
+test "on the room's own walk, the hint is its next move, though another would open the last door" {
+  keys = "awwddwwasdssaddwdddd.adh"
+  expect type_in(19, "{keys}w", seed: 305).0.visit.crossing.are_all_doors_open()
+  expect hinted_way(19, keys, seed: 305) == "dsdddsddd: Crossed in 32 turns"
+}
+
+test "so the hints make par from turn 0, in rooms where that step leads the long way round" {
+  (seed, number) = each((305, 19), (1928, 18), (2295, 20))
+  par = App.new(seed, number).visit.puzzle.par()
+  expect hinted_way(number, "h", seed: seed).ends_with(": Crossed in {par} turns")
+}
+
 test "the caption may name a door's step that the hint passes over" {
   expect type_in(11, "dd", seed: 20).0.visit.crossing.opened_on == [some(2), none]
   expect type_in(11, "ddh", seed: 20).1.contains("rewind 1 turn with [.")
