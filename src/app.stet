@@ -414,6 +414,31 @@ fn led_onward(take game: App) -> App {
   game
 }
 
+// From turn 0, whatever walk she has, the hints cross the room on par or better.
+fn led_from_the_start(take game: App) -> App {
+  require game.visit.shown_turn == 0
+  claim result.visit.is_crossed() and result.is_in_same_room(old game)
+  claim result.visit.crossing.turn() <= result.visit.puzzle.par()
+
+  var now = game.visit.shown_crossing()
+  for turn in 0..game.visit.puzzle.par() {
+    invariant now.room == game.visit.puzzle.room and now.walk == game.visit.shown_moves()
+    invariant game.is_in_same_room(old game) and game.visit.shown_turn == turn
+    invariant hints.will_make_par(game.visit.puzzle, now)
+
+    if now.is_won() { break }
+    proof is_decided_by_its_walk(now, game.visit.shown_crossing())
+    proof ends_on_the_shown_turn(game.visit, now)
+    now = hints.followed(game.visit.puzzle, now)
+    game.follow_hint()
+  }
+
+  proof puzzle.has_a_way_out(game.visit.puzzle, now)
+  proof its_own_walk_crosses(game.visit.puzzle, now)
+  proof ends_on_the_shown_turn(game.visit, now)
+  game
+}
+
 // Once every door is open, the hints reach the exit as soon as any other way on from the shown
 // turn.
 fn led_to_the_exit(take game: App, rival: Crossing) -> App {

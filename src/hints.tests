@@ -93,9 +93,23 @@ test "the hints are the model's, and cross a room that's crowded with chimes" (s
   _ = follow(given, start.first_items(20))
 }
 
+// Any chime opens the door, and some of these walks pass one that's further from the exit.
+test "from turn 0 the hints make par, whichever walk of 7 moves the room was built around" {
+  hall = read_room(["C..C##", "..@.1>", "C..C##", "hq####"], ["C"])
+  var starts: List<List<Move>> = [[]]
+  for _ in 0..5 {
+    starts = starts.flat_map(start => Move.all.map(move => start + [move]))
+  }
+
+  puzzles = starts.filter_map(start => Puzzle.checked("", "", hall, start + read_walk("→→")))
+  expect puzzles.size > 100
+  for given in puzzles { expect follow(given, []).size <= given.par() }
+}
+
 // Leaves the room's own walk on each of its turns, by up to 5 random moves.
 fn check_detours(given: Puzzle, seed: Int) {
   var rng = random.new(seed)
+  expect follow(given, []).size <= given.par()
   for turn in 0..given.par() {
     detour = List.filled_by(rng.below(6), _ => Move.all[rng.below(Move.all.size)])
     _ = follow(given, given.walk[..turn] + detour)

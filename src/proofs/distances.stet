@@ -22,6 +22,18 @@ pub proof fn no_way_is_shorter(given: Puzzle, now: Crossing, rival: Crossing) {
   has_a_way_out(given, rival)
 }
 
+// The room's own walk is one of those.
+pub proof fn its_own_walk_is_no_shorter(given: Puzzle, now: Crossing) {
+  require now.room == given.room
+  claim if now.walk.is_prefix_of(given.walk) {
+    now.turn() + given.distance_left(now) <= given.par()
+  }
+
+  if now.walk.is_prefix_of(given.walk) {
+    no_way_is_shorter(given, now, Crossing.until_exit(given.room, given.walk))
+  }
+}
+
 spec fn spot_on(attempt: Crossing, turn: Int) -> Spot {
   attempt.part(:lead).get(turn - 1)?.to else attempt.room.doorway(:lead)
 }

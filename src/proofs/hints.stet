@@ -1,4 +1,5 @@
-// Shows that the hints never go round in circles, by a count that each of them lowers.
+// Shows that the hints never go round in circles, by a count that each of them lowers, and that
+// they don't miss par.
 part of hints
 
 // At most this many keys lead to the exit, if no spot is further from it than `farthest`. She may
@@ -20,6 +21,12 @@ pub proof fn has_few_left(given: Puzzle, now: Crossing, farthest: Size) {
   has_a_way_out(given, now)
 }
 
+// Whether she's on the room's own walk, or has opened every door and is near enough to the exit.
+pub spec fn will_make_par(given: Puzzle, now: Crossing) -> Bool {
+  now.walk.is_prefix_of(given.walk)
+    or (now.are_all_doors_open() and now.turn() + given.distance_left(now) <= given.par())
+}
+
 // Presses the one key that the hint names. That lowers the count, so the hints never go round in
 // circles.
 pub fn followed(given: Puzzle, now: Crossing) -> Crossing {
@@ -37,7 +44,12 @@ pub fn followed(given: Puzzle, now: Crossing) -> Crossing {
     }
   }
 
+  claim if will_make_par(given, now) {
+    result.turn() == now.turn() + 1 and will_make_par(given, result)
+  }
+
   proof its_own_walk_crosses(given, now)
+  proof puzzle.its_own_walk_is_no_shorter(given, now)
   match choose(given, now) {
     some(:play(step)) => now.after(step)
     some(:rewind(_)) => Crossing.after_walk(copy now.room, now.walk[..now.turn() - 1])
