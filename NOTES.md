@@ -19,6 +19,7 @@ None.
 13. Once every door is open, the hints take me to the exit in as few moves as there can be.
 14. Showing or hiding hints never changes my walk, the shown turn or what I can undo.
 15. Once a hint has told me to move or rest, no later one tells me to rewind, so long as I follow them.
+16. Following the hints from turn 0 never ends over par.
 
 ## Other rules
 - A rest is a move too. It takes a turn, and the echoes repeat it.

@@ -44,11 +44,12 @@ A move or a rest replaces the marked move, and shows the next turn. `i` and `x` 
 Whichever turn you're on, `u` brings back the walk and the shown turn from just before your latest change, with any dropped moves.
 
 ### Hints
-Hints go by the moves up to the shown turn, and so by where everyone stands and which doors are open on that turn.
+Hints go by the moves up to the shown turn, and so by where everyone stands and which doors are open on that turn. The first of these that applies gives the hint:
 
-- **If every door is open,** the hint is the first step of a shortest way to the exit. A door that the ruler shows opening later isn't open yet.
-- **If your next step would leave every door open,** and resting wouldn't, the hint is that step.
-- **Anywhere else,** it's the next move of the walk that the room was built around, or how far to rewind to rejoin that walk.
+1. **Every door is open.** It's the first step of a shortest way to the exit. A door that the ruler shows opening later isn't open yet.
+2. **You're on the room's own walk,** the one that it was built around. It's that walk's next move, even if another step would open a door.
+3. **A step of yours would leave every door open** on the next turn, and resting wouldn't. It's that step.
+4. **Otherwise** it's how far to rewind to rejoin the room's own walk.
 
 If several steps qualify, you get the room's own next move if you're on its walk and that's one of them, and otherwise the first of up, down, left and right.
 
@@ -68,6 +69,7 @@ The proofs are about the game's state. What the screen shows of it, and which ke
 - The hint is chosen as [Hints](#hints) says, with its order among steps. A hint to rewind names just enough turns to rejoin the room's own walk.
 - From any walk and any turn, you cross the room if you read the hint before every key and do as it says, rewinding one turn at a time. It takes no more keys than the shown turn, plus par, plus the distance to the exit from the farthest tile.
 - Once you've moved or rested as a hint said, no later one says to rewind, so long as you follow them.
+- Following the hints from turn 0 crosses the room on par or better.
 - Once every door is open on the shown turn, doing as the hints say crosses the room, and no other moves from that turn cross it sooner.
 - Showing or hiding hints changes nothing else: no walk, no shown turn and nothing that can be undone.
 

@@ -1,5 +1,5 @@
-// Chooses the hint: a step that finishes what the player has nearly done, or else the way along the
-// room's own walk.
+// Chooses the hint: the way out, the way along the room's own walk, a step that opens the last
+// doors, or else a rewind.
 part proofs/hints
 
 import ./crossing { Crossing }
@@ -22,7 +22,12 @@ pub fn choose(given: Puzzle, now: Crossing) -> Hint? {
   if now.is_won() { return none }
   proof has_a_way_out(given, now)
   usual = given.hint(now.walk)
-  if usual is some(:play(own)) and qualifies(given, now, own) { return usual }
+
+  // While a door is shut she keeps to the room's own walk, since another step could cost her par.
+  if usual is some(:play(own)) and (not now.are_all_doors_open() or qualifies(given, now, own)) {
+    return usual
+  }
+
   for step in directions {
     if qualifies(given, now, step) { return :play(step) }
   }
@@ -57,10 +62,13 @@ fn opens_the_rest(now: Crossing, step: Move) -> Bool {
   now.after(step).are_all_doors_open() and not now.after(:rest).are_all_doors_open()
 }
 
-// The hint is the usual one if that qualifies, or else the first step that does, or else the usual
-// one after all.
+// The hint is the room's own move, unless every door is open and it isn't on a shortest way out.
+// Otherwise it's the first step that qualifies, or else the usual rewind.
 spec fn is_chosen(given: Puzzle, now: Crossing, usual: Hint?, hint: Hint?) -> Bool {
-  if usual is some(:play(own)) and is_qualified(given, now, own) { return hint == usual }
+  if usual is some(:play(own)) and (not now.are_all_doors_open() or is_nearer(given, now, own)) {
+    return hint == usual
+  }
+
   if is_qualified(given, now, :up) { return hint == :play(:up) }
   if is_qualified(given, now, :down) { return hint == :play(:down) }
   if is_qualified(given, now, :left) { return hint == :play(:left) }

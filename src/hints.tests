@@ -77,11 +77,12 @@ test "not even if her next steps could open the others" {
   expect hint_after(given, "→") == :rewind(1) and follow(given, []) == given.walk
 }
 
-test "a step leaves the room's own walk if it opens every door" {
-  expect follow(read_puzzle(["@C1>", "hq##"], ["C"], "··→→→"), []) == read_walk("→→→")
+test "a step doesn't leave the room's own walk, even to open every door" {
+  given = read_puzzle(["@C1>", "hq##"], ["C"], "··→→→")
+  expect follow(given, []) == given.walk
 }
 
-test "but not if it opens just one of them" {
+test "nor to open one of two" {
   map = each(["@C1E2>", "hq####"], ["@CE12>", "hq####"], ["C#hq##", "@CE12>"])
   given = read_puzzle(map, ["C", "E"], "··→→→→→")
   expect follow(given, []) == given.walk

@@ -150,12 +150,15 @@ const steps_in_order: List<Move> = [:up, :down, :left, :right]
 // The hint after these moves, which haven't reached the exit, in a room that was built around
 // `own`.
 pub fn hint(hall: Room, own: [Move], moves: [Move]) -> Hint {
-  steps = steps_in_order.filter(step => {
-    begins_a_shortest_way(hall, moves, step) or leaves_every_door_open(hall, moves, step)
-  })
-
   usual = usual_hint(own, moves)
-  if steps.is_empty() or steps.any(step => usual == :play(step)) { usual } else { :play(steps[0]) }
+  if not scene_after(hall, moves).is_open.has(false) {
+    ways = steps_in_order.filter(step => begins_a_shortest_way(hall, moves, step))
+    return if ways.any(step => usual == :play(step)) { usual } else { :play(ways[0]) }
+  }
+
+  if usual is :play(_) { return usual }
+  opening = steps_in_order.filter(step => leaves_every_door_open(hall, moves, step))
+  if opening.is_empty() { usual } else { :play(opening[0]) }
 }
 
 fn usual_hint(own: [Move], moves: [Move]) -> Hint {
@@ -173,8 +176,7 @@ fn leaves_every_door_open(hall: Room, moves: [Move], step: Move) -> Bool {
 
 fn begins_a_shortest_way(hall: Room, moves: [Move], step: Move) -> Bool {
   (before, after) = (scene_after(hall, moves), scene_after(hall, moves + [step]))
-  not before.is_open.has(false)
-    and moves_to_exit(hall, after.spots[0]) < moves_to_exit(hall, before.spots[0])
+  moves_to_exit(hall, after.spots[0]) < moves_to_exit(hall, before.spots[0])
 }
 
 // Every door counts as open.
