@@ -36,13 +36,35 @@ fn luminance(color: Color) -> F64 {
   0.2126 * light[0] + 0.7152 * light[1] + 0.0722 * light[2]
 }
 
-// Terminals disagree about the first 16 colors, so those can't be measured.
+// Terminals disagree about the first 16 colors, so they're measured by xterm's defaults.
+const xterm_colors = [
+  [0, 0, 0],
+  [205, 0, 0],
+  [0, 205, 0],
+  [205, 205, 0],
+  [0, 0, 238],
+  [205, 0, 205],
+  [0, 205, 205],
+  [229, 229, 229],
+  [127, 127, 127],
+  [255, 0, 0],
+  [0, 255, 0],
+  [255, 255, 0],
+  [92, 92, 255],
+  [255, 0, 255],
+  [0, 255, 255],
+  [255, 255, 255],
+]
+
+const named_colors: List<Color> = [:black, :red, :green, :yellow, :blue, :magenta, :cyan, :white]
+
 fn channels(color: Color) -> [Int; 3] {
   cube = [0, 95, 135, 175, 215, 255]
   match color {
     :rgb(red, green, blue) => [Int(red), Int(green), Int(blue)]
     :numbered(n) if n >= 232 => [8 + 10 * (Int(n) - 232); 3]
     :numbered(n) if n >= 16 => [cube[(n - 16) / 36], cube[(n - 16) / 6 % 6], cube[(n - 16) % 6]]
-    else => panic("{color} depends on the terminal")
+    :numbered(n) => xterm_colors[n]
+    else => xterm_colors[named_colors.find(color) else panic("{color} depends on the terminal")]
   }
 }

@@ -423,6 +423,24 @@ test "a step that's about to be absorbed shows its × on a terminal with 16 colo
   expect crosses.size == 3 and not crosses.any(run => vanishes(run, :ansi16))
 }
 
+test "with 16 colors, the chimes that a door wants and the coming turn's note can be read" {
+  (number, keys, text) = each(
+    (1, "", "(C)"),
+    (1, "", "(E)"),
+    (5, "", "(A)"),
+    (5, "", "(F)"),
+    (5, "", "(G)"),
+    (5, "dsssd", "A"),
+  )
+
+  var game = type_in(number, keys).0, session = ui.Session.new((80, 24))
+  while game.ripple_radius is not none { game.spread_ripples() }
+  screen = sight.look_at(paint(edit session, edit game, :ansi16), :ansi16)
+  letters = screen.filter(seen => seen.text.trim() == text)
+  expect letters.any(seen => keys.is_empty() or seen.row == strip_top + 2)
+  expect letters.filter(seen => seen.contrast() < 4.0).is_empty()
+}
+
 // The ripples are left out, since one may pass over a dim mark for a moment.
 fn check_colors(edit game: App) {
   while game.ripple_radius is not none { game.spread_ripples() }
