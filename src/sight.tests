@@ -5,16 +5,18 @@ import extra/tui { Color, Frame, Run }
 // Some text that isn't blank, in the colors that the terminal gives it.
 pub data Seen { row: Size, text: Text, ink: Color, paper: Color }
 
-pub fn look_at(frame: Frame, support: ColorSupport) -> List<Seen> {
+// Some terminals, xterm among them, give bold text the bright form of the first 8 colors.
+pub fn look_at(frame: Frame, support: ColorSupport, brightens_bold: Bool = false) -> List<Seen> {
   var terminal = tui.Pane.new(80, 24, 0), seen = List<Seen>()
   _ = terminal.push(frame.runs().map(row => tui.format_runs(row, support)).join("\r\n"))
   for row, runs in terminal.frame(0).runs() {
     for Run { text, style, .. } in runs {
       if text.is_blank() { continue }
+      color = if brightens_bold and style.bold { brightened(style.color) } else { style.color }
       (ink, paper) = if style.reverse {
-        (style.background, style.color)
+        (style.background, color)
       } else {
-        (style.color, style.background)
+        (color, style.background)
       }
 
       seen.push(Seen { row, text, ink, paper })
@@ -22,6 +24,10 @@ pub fn look_at(frame: Frame, support: ColorSupport) -> List<Seen> {
   }
 
   seen
+}
+
+fn brightened(color: Color) -> Color {
+  if named_colors.find(color) is some(number) { :numbered(u8(8 + number)) } else { color }
 }
 
 // The ratio by which WCAG measures contrast. It's 1 for a color on itself, and 21 for white on

@@ -4,8 +4,8 @@ import ./app { RoomNumber }
 import ./crossing { Crossing }
 import ./lessons
 import ./model { Desk }
-import ./notation { read_walk }
-import ./room { Figure }
+import ./notation { read_room, read_walk }
+import ./room { Figure, Note }
 import ./sight { Seen }
 
 fn paint(edit session: ui.Session, edit game: App, support: ColorSupport = :true_color) -> Frame {
@@ -451,6 +451,7 @@ fn check_colors(edit game: App) {
     screen = sight.look_at(frame, support)
     if support is :ansi16 {
       check_16_colors(game, screen)
+      if not game.shows_help { check_note_letters(frame) }
     } else {
       expect screen.filter(seen => seen.contrast() < least_contrast(game, seen)).is_empty()
     }
@@ -492,6 +493,38 @@ fn check_16_colors(game: App, screen: [Seen]) {
     }
 
     if seen.text.contains("█") { expect seen.ink == :numbered(8) }
+  }
+}
+
+// Measures every note's letter in the hall and on the strip, on a terminal with 16 colors.
+fn check_note_letters(frame: Frame) {
+  for brightens_bold in [false, true] {
+    letters = sight.look_at(frame, :ansi16, brightens_bold).filter(seen => {
+      hall_top <= seen.row < rewound_keys_top
+        and seen.text.replace("EXIT", "").char_list().any(mark => mark is 'A'..='G')
+    })
+
+    expect not letters.is_empty() and letters.filter(seen => seen.contrast() < 4.0).is_empty()
+  }
+}
+
+// The note is on a door, on light and dark tiles that are wanted, ringing or dim, and in steps that
+// are past, coming, later or marked. It's cued if the door wants nothing else.
+test "with 16 colors, each of the seven notes can be read wherever it's drawn" {
+  note = each(Note.all)
+  other = if note is :c { "D" } else { "C" }
+  map = ["@NNN1", "hNNN#", "qNNN#"].map(row => "{row.replace("N", note.letter)}")
+  hall = read_room(map.map(row => row[..]), ["{note.letter}{each("", other)}"[..]])
+  whole = read_walk("→→→←←")
+  for size in 0..=whole.size {
+    ahead = Forecast.new(Crossing.after_walk(hall, whole[..size]))
+    for shown_turn in 0..=size {
+      var frame = blank(stage_columns, stage_rows)
+      frame.put_frame(0, hall_top, hall_view.draw(ahead, []))
+      frame.put_frame(0, strip_top, strip_view.draw(ahead, shown_turn, stage_columns))
+      palette.adapt_to_16_colors(edit frame)
+      check_note_letters(frame)
+    }
   }
 }
 
