@@ -20,6 +20,7 @@ None.
 14. Showing or hiding hints never changes my walk, the shown turn or what I can undo.
 15. Once a hint has told me to move or rest, no later one tells me to rewind, so long as I follow them.
 16. Following the hints from turn 0 never ends over par.
+17. With 16 colors, every note's letter in the hall and on the strip has a contrast of at least 4 to 1, by xterm's default colors, once the ripples have died away.
 
 ## Other rules
 - A rest is a move too. It takes a turn, and the echoes repeat it.
@@ -37,6 +38,7 @@ None.
 - A turn has at most one cue. If she could open several doors on it, the cue is for the first of them on the way to the exit.
 - On the ruler, a turn's number is left out where it would run into a door's ♫.
 - With 16 colors, nothing is dark blue on black, ripples aside. The advice, the key line, the ruler, the dim chimes and the help's sentences are light gray, and the walls are gray.
+- With 16 colors, a note that's written in its own color is on black, even on a tinted tile or in the coming turn's column, and a ringing note isn't bold.
 - No file is written, so nothing is kept after quitting. Any room can be visited at any time.
 - Generated rooms get harder from room 6 to room 19, and then the harder kinds repeat with new halls. They include dim chimes that no door needs.
 - While she's rewound, the hall is as it was on the shown turn. The ruler and the lanes have the whole walk's steps, marks and cues, with `_` in place of `□`, so a cue is for a move that's added at the walk's end. Their scrolling and shading follow the shown turn, and the marked move is drawn in reverse.

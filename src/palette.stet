@@ -80,12 +80,24 @@ pub fn adapt_to_16_colors(edit frame: Frame) {
       for (color, stand_in) in stand_ins {
         if run.style.color == color.on_terminal() { run.style.color = stand_in }
       }
+
+      if not run.text.is_blank() { keep_notes_legible(edit run.style) }
     }
 
     // The runs leave out the spaces at the end of the row.
     frame.put(0, row, " ".repeat(frame.columns), Style { ..ink(mist), color: light_gray })
     frame.put_row(0, row, runs)
   }
+}
+
+fn keep_notes_legible(edit style: Style) {
+  // With so few colors, a tint behind a note becomes a strong color, and often the note's own.
+  if Note.all.any(note => style.color == note_color(note).on_terminal()) {
+    style.background = night.on_terminal()
+  }
+
+  // A ringing note is dark on its own color, and xterm draws bold black as gray.
+  if style.color == night.on_terminal() { style.bold = false }
 }
 
 fn Rgb.on_terminal(self) -> Color { :rgb(@red, @green, @blue) }
