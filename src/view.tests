@@ -895,6 +895,20 @@ test "the new keys are ignored in the help" {
   expect screen_after(1, "dsdd[[?{key}?") == screen_after(1, "dsdd[[")
 }
 
+test "the game can be played with Caps Lock on" {
+  expect turn_after(1, "DD[I") == "turn 1 of 3"
+  expect turn_after(1, "DD[IU") == "turn 1 of 2"
+  keys = "DD[IURDDDDSDDDD"
+  expect screen_after(1, keys).contains("Crossed in 9 turns")
+  expect screen_after(1, "{keys}N").contains("Room 2  Rest")
+  expect screen_after(1, "{keys}NH").contains("Hint: go right →.")
+
+  var game = App.new(2027, 1), session = ui.Session.new((80, 24))
+  session.send_keys("{keys}NHQ")
+  _ = render(edit session, edit game)
+  expect session.has_quit()
+}
+
 // Types the keys in the first two rooms, and compares the game with the model after each.
 fn check_sitting(keys: Str) {
   var game = App.new(2027, 1), session = ui.Session.new((80, 24))
