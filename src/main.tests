@@ -28,7 +28,7 @@ test "Ctrl-C isn't a success" {
 
 test "only q and Ctrl-C work while the terminal is too small" {
   run_as_written()
-  (key, exit_code) = each(("q", 0), ("\x03", 130))
+  (key, exit_code) = each(("q", 0), ("Q", 0), ("\x03", 130))
   Terminal.after(1s, 60, 20)
   Signals.after(1s, :winch)
   Stdin.after(2s, "n\x1a")  // Ctrl-Z would put the terminal back an extra time.

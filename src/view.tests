@@ -909,6 +909,26 @@ test "the game can be played with Caps Lock on" {
   expect session.has_quit()
 }
 
+// The game after one more key, and whether she has quit, for each kind of screen that can be up.
+fn outcomes_of(key: Str) -> List<(App, Bool)> {
+  var outcomes = List<(App, Bool)>()
+  for keys in ["", "dsd[[", "ddh", "dd?", "nd", first_room_keys] {
+    for size in [(80, 24), (60, 20)] {
+      var game = type_in(1, keys).0, session = ui.Session.new(size)
+      session.send_keys(key)
+      _ = render(edit session, edit game)
+      outcomes.push((game, session.has_quit()))
+    }
+  }
+
+  outcomes
+}
+
+test "every capital does just what its small letter does, on every screen" {
+  letter = each("abcdefghijklmnopqrstuvwxyz".char_list())
+  expect outcomes_of("{letter.upper_ascii()}") == outcomes_of("{letter}")
+}
+
 // Types the keys in the first two rooms, and compares the game with the model after each.
 fn check_sitting(keys: Str) {
   var game = App.new(2027, 1), session = ui.Session.new((80, 24))
