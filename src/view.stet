@@ -75,7 +75,9 @@ fn show_notice() {
     put_paragraph(edit frame, 0, 0, frame.columns, Run { text: request })
   })
 
-  ui.intercept_keys(event => event is not (:key(:char('q'), :plain) | :key(:char('c'), :ctrl)))
+  ui.intercept_keys(
+    event => event is not (:key(:char('q' | 'Q'), :plain) | :key(:char('c'), :ctrl))
+  )
 }
 
 fn show_game(edit game: App, support: ColorSupport) {
@@ -107,7 +109,10 @@ fn handle_game_keys(edit game: App) {
   if is_typed('h') { game.toggle_hints() }
 }
 
-fn is_typed(letter: Char) -> Bool { ui.is_pressed(:char(letter)) }
+// A capital counts too, since Caps Lock may be on.
+fn is_typed(letter: Char) -> Bool {
+  ui.is_pressed(:char(letter)) or ui.is_pressed(:char(letter.upper_ascii()))
+}
 
 fn draw(edit screen: Frame, game: App, support: ColorSupport) {
   var stage = blank(stage_columns, stage_rows)

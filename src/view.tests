@@ -139,7 +139,7 @@ test "whenever the notice is up, no key changes anything, then or later" {
 
   // These are all the keys that the game was listening for.
   session.resize(size)
-  for event in events.filter(event => event != :key(:char('q'), :plain)) {
+  for event in events.filter(event => event is not :key(:char('q' | 'Q'), :plain)) {
     session.send_event(event)
     _ = render(edit session, edit game)
     expect game == before and not session.has_quit()
