@@ -45,6 +45,11 @@ test "u and Backspace take back a move, and r takes back all of them" {
   expect walk_after("dsdr").is_empty() and walk_after("uu").is_empty()
 }
 
+test "Backspace undoes where it sends Ctrl-H too, and shows no hint" {
+  expect turn_after(1, "dd\x08") == "turn 1" and not screen_after(1, "dd\x08").contains("Hint")
+  expect turn_after(1, "dd\x08\x7f") == "turn 0"
+}
+
 test "undo puts the screen back, past both doors and from the exit" {
   keys = "dsssddwwsddddsddwdd"
   expect screen_after(5, keys).contains("Crossed in 19 turns")
