@@ -934,6 +934,18 @@ test "every capital does just what its small letter does, on every screen" {
   expect outcomes_of("{letter.upper_ascii()}") == outcomes_of("{letter}")
 }
 
+test "a key does the same on every screen, whichever bytes the terminal sends for it" {
+  (usual, other) = each(
+    ("\x7f", "\x08"),
+    ("\x1b[A", "\x1bOA"),
+    ("\x1b[B", "\x1bOB"),
+    ("\x1b[C", "\x1bOC"),
+    ("\x1b[D", "\x1bOD"),
+  )
+
+  expect outcomes_of(other) == outcomes_of(usual)
+}
+
 // Types the keys in the first two rooms, and compares the game with the model after each.
 fn check_sitting(keys: Str) {
   var game = App.new(2027, 1), session = ui.Session.new((80, 24))
