@@ -36,7 +36,7 @@ It needs a UTF-8 terminal of at least 80 by 24. While it's smaller, every key bu
 | `?` | the rules, and what the marks mean |
 | `q` | quit, and print the options that lead back to this room |
 
-A capital does just what its small letter does.
+A capital does just what its small letter does, and Ctrl-H what Backspace does.
 
 ### Rewinding and revising
 On any turn but the walk's last you're *rewound*. The hall is as it was on that turn, while the strip still has the whole walk, and marks the move that comes next.

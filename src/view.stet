@@ -102,7 +102,7 @@ fn handle_game_keys(edit game: App) {
   if is_typed('}') { game.show_turn(game.visit.crossing.turn()) }
   if is_typed('i') { game.insert_rest() }
   if is_typed('x') { game.delete_move() }
-  if is_typed('u') or ui.is_pressed(:backspace) { game.undo() }
+  if is_typed('u') or is_backspace_pressed() { game.undo() }
   if is_typed('r') { game.restart() }
   if is_typed('n') or (game.visit.is_crossed() and ui.is_pressed(:enter)) { game.next_room() }
   if is_typed('p') { game.previous_room() }
@@ -112,6 +112,11 @@ fn handle_game_keys(edit game: App) {
 // A capital counts too, since Caps Lock may be on.
 fn is_typed(letter: Char) -> Bool {
   ui.is_pressed(:char(letter)) or ui.is_pressed(:char(letter.upper_ascii()))
+}
+
+// Some terminals, such as the vt100, send it as Ctrl-H.
+fn is_backspace_pressed() -> Bool {
+  ui.is_pressed(:backspace) or ui.is_pressed(:char('h'), mods: :ctrl)
 }
 
 fn draw(edit screen: Frame, game: App, support: ColorSupport) {
