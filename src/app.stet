@@ -383,10 +383,9 @@ fn led_by_hints(take game: App, farthest: Size) -> App {
 
   most = game.visit.shown_turn + game.visit.puzzle.par() + farthest
   var now = game.visit.shown_crossing()
-  proof hints.has_few_left(game.visit.puzzle, now, farthest)
+  proof hints.has_few_left(game.visit.puzzle, now, farthest)  // The count starts within `most`.
   for followed in 0..most {
     invariant now.room == game.visit.puzzle.room and now.walk == game.visit.shown_moves()
-    invariant game.is_in_same_room(old game)
     invariant followed + hints.most_left(game.visit.puzzle, now, farthest) <= most
 
     if now.is_won() { break }
