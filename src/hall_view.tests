@@ -1,6 +1,29 @@
-// These read each tile back off the drawing, and compare it with the model.
 import ./model { Scene }
 import ./samples { Sample }
+import ./sitting { play }
+
+test "a door shows its notes until they ring together" {
+  expect play(1, "ddd").shows("╔C═E╗")
+  opened = play(1, "dddd")
+  expect opened.shows("♪ C ♪") and opened.shows("♪ E ♪") and not opened.shows("╔")
+}
+
+test "each door shows its own notes, until that door opens" {
+  at_first = play(5, "")
+  expect at_first.shows("╔F═A╗") and at_first.shows("╔GBD╗")
+  one_open = play(5, "dsssdd")
+  expect not one_open.shows("╔F═A╗") and one_open.shows("╔GBD╗")
+  expect not play(5, "dsssddwwsddddsdd").shows("╔")
+}
+
+test "figures that share a tile are all drawn" { expect play(1, "sss ").shows("@½¼") }
+
+test "the hall shows where each echo is going" {
+  sitting = play(1, "ddd")
+  expect sitting.shows(" ½  •    ½") and sitting.shows(" ¼      •    •    ¼")
+}
+
+// The remaining tests read each tile back off the drawing, and compare it with the model.
 
 const marks = ["@", "½", "¼"]
 
@@ -67,6 +90,6 @@ test "the doors, chimes, figures and trails are drawn as they are, all through t
   for sample in samples.lesson_walks() { check_hall(sample) }
 }
 
-test "and in a crowded room, whose doors open in any order" (seed: Int) {
+test "the hall is drawn as it is in a crowded room, whose doors open in any order" (seed: Int) {
   for sample in samples.crowded_walks(seed) { check_hall(sample) }
 }

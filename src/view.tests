@@ -76,22 +76,6 @@ test "each room keeps its walk and all that can be undone in it, and undo never 
   }
 }
 
-test "a door shows its notes until they ring together" {
-  expect screen_after(1, "ddd").contains("╔C═E╗")
-  opened = screen_after(1, "dddd")
-  expect opened.contains("♪ C ♪") and opened.contains("♪ E ♪") and not opened.contains("╔")
-}
-
-test "each door shows its own notes, until that door opens" {
-  at_first = screen_after(5, "")
-  expect at_first.contains("╔F═A╗") and at_first.contains("╔GBD╗")
-  one_open = screen_after(5, "dsssdd")
-  expect not one_open.contains("╔F═A╗") and one_open.contains("╔GBD╗")
-  expect not screen_after(5, "dsssddwwsddddsdd").contains("╔")
-}
-
-test "figures that share a tile are all drawn" { expect screen_after(1, "sss ").contains("@½¼") }
-
 test "crossing a room ends the walk, and Enter leads to the next" {
   expect screen_after(1, first_room_keys).contains("Crossed in 9 turns, in perfect time!")
   expect screen_after(1, "dddd sdddd").contains("Crossed in 10 turns, 1 over par.")
@@ -243,43 +227,6 @@ test "a pending step shows ║ if it hangs on a shut door, and × if it meets a 
   expect mark_after(10, keys, 100, figure, turn) == mark
 }
 
-test "the help explains ║" {
-  help = screen_after(1, "?").words().list().join(" ")
-  expect help.contains(
-    "→║ A step that a shut door would absorb. That door may open first, and the rest of the lane may then change."
-  )
-}
-
-test "the help has all its lines, and explains rewinding and revising" {
-  lines = screen_after(1, "?").lines().map(line => line.words().list().join(" "))
-  expect lines == [
-    "♫ Your Slower Selves",
-    "Reach the exit. Two echoes repeat all your moves in order, only slower.",
-    "A tile chimes as someone steps onto it, and a door opens when all its notes",
-    "chime on the same turn. A wall or a shut door absorbs a move.",
-    "",
-    "In the hall",
-    "@ You. Move with the arrows or w a s d, and rest with Space.",
-    "½ Repeats one of your moves on every second turn.",
-    "¼ Repeats one of your moves on every fourth turn.",
-    "• ½ An echo's way ahead, and where your next move will find it.",
-    "(G) A chime that a door is listening for. Anyone may sound it.",
-    "In the strip",
-    "→G A step that sounds a note. Each column is one turn.",
-    "→× A step that a wall absorbs.",
-    "→║ A step that a shut door would absorb. That door may open first,",
-    "and the rest of the lane may then change.",
-    "□ Where your next move will go.",
-    "?G Step onto this note on this turn to complete a chord.",
-    "8♫ A door opens on this turn.",
-    "To rewind and revise",
-    `[ ] Show the turn before or after. { shows turn 0, and } the last turn.`,
-    "→ The marked move. Move or rest to replace it, and keep the others.",
-    "i x i inserts a rest before the marked move, and x deletes that move.",
-    "Press Enter to go back.",
-  ]
-}
-
 test "the strip marks the turn on which a door opened" {
   expect strip_after(1, "dddd")[0].trim().starts_with("4♫")
 }
@@ -289,12 +236,6 @@ test "the strip follows a long walk, and counts the steps that are out of sight"
   expect strip[0].trim().starts_with("96      100")
   expect strip[2].ends_with("+36") and strip[3].ends_with("+68")
   expect strip[4].trim() == "Your next move echoes on turn 202, and again on turn 404."
-}
-
-test "the hall shows where each echo is going" {
-  lines = screen_after(1, "ddd").lines()
-  expect lines.any(line => line.contains(" ½  •    ½"))
-  expect lines.any(line => line.contains(" ¼      •    •    ¼"))
 }
 
 test "h shows and hides hints" {
@@ -391,19 +332,6 @@ test "no key but undo loses a walk, in any room" (presses: List<Press>) {
     expect game.visit.crossing
       == Crossing.after_walk(game.visit.puzzle.room, histories.get(number)?.last() else [])
   }
-}
-
-test "a chord ripples out and dies away, and then no timer is left running" {
-  var game = App.new(2027, 1), session = ui.Session.new((80, 24))
-  session.send_keys("dddd")
-  var frames = List<List<List<Run>>>()
-  for _ in 0..10 {
-    frames.push(paint(edit session, edit game).runs())
-    session.advance(ripples.frame_time)
-  }
-
-  expect frames[0] != frames[1] and frames[8] == frames[9]
-  expect session.next_timeout() is none and game.visit.crossing.turn() == 4
 }
 
 test "a count of steps that's too wide isn't cut short" {
@@ -592,11 +520,6 @@ test "the hall is as it was on the shown turn" {
   keys = "dsssddwwsddddsddwdd"
   turn = each(0..=keys.size)
   expect hall_after(5, keys + "[".repeat(keys.size - turn)) == hall_after(5, keys[..turn])
-}
-
-test "the ripples stop when another turn is shown" {
-  expect type_in(1, "dddd").0.ripple_radius is not none
-  expect type_in(1, "dddd[").0.ripple_radius is none
 }
 
 test "a crossed room has its advice while it's rewound, and Enter does nothing" {

@@ -1,0 +1,73 @@
+// Plays the game for the other tests, as a player would: it presses keys and reads the screen.
+// A ui.Session stands in for the terminal.
+import colors { ColorSupport }
+import extra/term_ui as ui
+import extra/tui { Frame }
+import ./app { App, RoomNumber }
+import ./view
+
+pub const usual_seed = 2027
+pub const usual_size = (80, 24)
+
+// The row on which each part of the screen begins, on a terminal of the usual size.
+pub const hall_top = 1
+pub const strip_top = 15
+
+pub const across_room_1 = "ddddsdddd"
+
+pub type Sitting {
+  pub game: App,
+  pub session: ui.Session,
+  support: ColorSupport,
+  // What was drawn after the latest key.
+  pub readonly frame: Frame,
+}
+
+// Starts in a room, and presses these keys.
+pub fn play(
+  number: RoomNumber,
+  keys: Str,
+  seed: Int = usual_seed,
+  size: (Int, Int) = usual_size,
+  support: ColorSupport = :true_color,
+) -> Sitting {
+  resume(App.new(seed, number), keys, size, support)
+}
+
+// The same, on a new terminal, for a game that's under way.
+pub fn resume(
+  take game: App,
+  keys: Str = "",
+  size: (Int, Int) = usual_size,
+  support: ColorSupport = :true_color,
+) -> Sitting {
+  var sitting = Sitting { game, session: ui.Session.new(size), support, frame: Frame.new(size) }
+  sitting.press(keys)
+  sitting
+}
+
+pub fn Sitting.press(edit self, keys: Str) {
+  @session.send_keys(keys)
+  @redraw()
+}
+
+pub fn Sitting.wait(edit self, time: Duration) {
+  @session.advance(time)
+  @redraw()
+}
+
+// The view only gets the session's keys, timers and size when it's next drawn.
+pub fn Sitting.redraw(edit self) {
+  @frame = @session.render((edit provider) => with ui.View = edit provider {
+    view.show(edit @game, @support)
+  })
+}
+
+pub fn Sitting.screen(self) -> Text { @frame.text() }
+
+pub fn Sitting.shows(self, text: Str) -> Bool { @screen().contains(text) }
+
+// The screen's rows, without the spaces at their ends.
+pub fn Sitting.lines(self) -> List<Text> { @screen().lines().map(line => "{line.trim_end()}") }
+
+pub fn Sitting.hall(self) -> List<Text> { copy @lines()[hall_top..strip_top] }
