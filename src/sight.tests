@@ -5,11 +5,17 @@ import extra/tui { Color, Frame, Run }
 // Some text that isn't blank, in the colors that the terminal gives it.
 pub data Seen { row: Size, text: Text, ink: Color, paper: Color }
 
+// The frame's rows, as a terminal has them once it has been sent that frame.
+pub fn on_terminal(frame: Frame, support: ColorSupport) -> List<List<Run>> {
+  var terminal = tui.Pane.new(80, 24, 0)
+  _ = terminal.push(frame.runs().map(row => tui.format_runs(row, support)).join("\r\n"))
+  terminal.frame(0).runs()
+}
+
 // Some terminals, xterm among them, give bold text the bright form of the first 8 colors.
 pub fn look_at(frame: Frame, support: ColorSupport, brightens_bold: Bool = false) -> List<Seen> {
-  var terminal = tui.Pane.new(80, 24, 0), seen = List<Seen>()
-  _ = terminal.push(frame.runs().map(row => tui.format_runs(row, support)).join("\r\n"))
-  for row, runs in terminal.frame(0).runs() {
+  var seen = List<Seen>()
+  for row, runs in on_terminal(frame, support) {
     for Run { text, style, .. } in runs {
       if text.is_blank() { continue }
       color = if brightens_bold and style.bold { brightened(style.color) } else { style.color }

@@ -12,6 +12,7 @@ pub const usual_size = (80, 24)
 // The row on which each part of the screen begins, on a terminal of the usual size.
 pub const hall_top = 1
 pub const strip_top = 15
+pub const rewound_keys_top = 20
 
 pub const across_room_1 = "ddddsdddd"
 
@@ -71,3 +72,17 @@ pub fn Sitting.shows(self, text: Str) -> Bool { @screen().contains(text) }
 pub fn Sitting.lines(self) -> List<Text> { @screen().lines().map(line => "{line.trim_end()}") }
 
 pub fn Sitting.hall(self) -> List<Text> { copy @lines()[hall_top..strip_top] }
+
+// The ruler, the three lanes and the caption.
+pub fn Sitting.strip(self) -> List<Text> { copy @lines()[strip_top..rewound_keys_top] }
+
+pub fn Sitting.ruler(self) -> Text { @strip()[0] }
+
+pub fn Sitting.caption(self) -> Text { "{@strip()[4].trim()}" }
+
+// What the header says of the turn, such as "turn 2 of 4".
+pub fn Sitting.turn(self) -> Text {
+  header = @lines()[0]
+  score = header.cut_text(" turn ").1 else panic("the header has no turn")
+  "turn {score.cut_text(" · par").0}"
+}

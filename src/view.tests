@@ -159,85 +159,6 @@ fn strip_after(number: RoomNumber, keys: Str, seed: Int = 2027) -> List<Text> {
   screen.lines()[strip_top..strip_top + 5].map(line => "{line.trim_end()}")
 }
 
-test "the strip puts each step under the turn on which it's performed" {
-  expect strip_after(4, "sdwd") == [
-    "           4       8       12      16      20      24      28      32",
-    "  @  ↓ → ↑×→×□ _ _ ?C_ _ _ _ _ _ _ _ _ _ _ _ _ _ _ _ _ _ _ _ _ _ _ _ _ _ _",
-    "  ½    ↓   →   ↑   →G  □   _   _   _   _   _   _   _   _   _   _   _   _",
-    "  ¼        ↓       →E      ↑       →       □       _       _       _",
-    "     A door opens on turn 8 if you step onto C in exactly 4 moves.",
-  ]
-}
-
-test "doing what the caption says opens a door on the turn that it names" {
-  // The caption above asks for C on turn 8, and these keys get there.
-  expect screen_after(4, "sdwdsdd").contains("if you step onto C with your next move.")
-  expect screen_after(4, "sdwdsdd").contains("╔CEG╗")
-  expect not screen_after(4, "sdwdsddw").contains("╔")
-  expect strip_after(4, "sdwdsddw")[0].contains(" 8♫")
-}
-
-// The turn and the note of each cue in the player's lane.
-fn cues_after(number: RoomNumber, keys: Str, seed: Int) -> List<(Int, Char)> {
-  lane = strip_after(number, keys, seed)[1].char_list()
-  first_turn = max(1, keys.size - 5)
-  var cues = List<(Int, Char)>()
-  for column, mark in lane {
-    if mark == '?' { cues.push((first_turn + (column - 5) / 2, lane[column + 1])) }
-  }
-
-  cues
-}
-
-test "a note isn't cued if a shut door keeps her from it" {
-  expect cues_after(16, ".sad", seed: 27).is_empty()
-  expect strip_after(16, ".sad", seed: 27)[4].trim()
-    == "Your next move echoes on turn 10, and again on turn 20."
-}
-
-test "a note behind a door is cued once she has opened that door" {
-  expect cues_after(17, "wdsw", seed: 0) == [(6, 'F')]
-  expect cues_after(17, "wdswww", seed: 0) == [(16, 'A')]
-}
-
-test "or if the ruler shows the door opening in time" {
-  expect strip_after(17, "wwdd", seed: 8)[0].contains(" 8♫")
-  expect cues_after(17, "wwdd", seed: 8).has((16, 'C'))
-  expect strip_after(17, "ddwwadads", seed: 8)[0].contains(" 16♫")
-  expect cues_after(17, "ddwwadads", seed: 8) == [(12, 'B')]
-}
-
-// The two characters that a figure's lane has for that turn.
-fn mark_after(number: RoomNumber, keys: Str, seed: Int, figure: Figure, turn: Int) -> Text {
-  column = 5 + 2 * (turn - max(1, keys.size - 5))
-  lane = strip_after(number, keys, seed)[1 + Int(figure)].char_list()
-  "{lane[column]}{lane[column + 1]}"
-}
-
-test "a pending step shows ║ if it hangs on a shut door, and × if it meets a wall" {
-  (keys, figure, turn, mark) = each(
-    ("wwdwdsd", Figure.half, 14, "→║"),
-    ("wwdwdsd", Figure.half, 8, "↑×"),
-    ("wwdwdsd", Figure.quarter, 28, "→║"),
-    ("wwdwdsds", Figure.half, 14, "→ "),
-    ("wwdwdsds", Figure.half, 16, "↓×"),
-    ("wwdwdsds", Figure.quarter, 28, "→║"),
-  )
-
-  expect mark_after(10, keys, 100, figure, turn) == mark
-}
-
-test "the strip marks the turn on which a door opened" {
-  expect strip_after(1, "dddd")[0].trim().starts_with("4♫")
-}
-
-test "the strip follows a long walk, and counts the steps that are out of sight" {
-  strip = strip_after(1, "s".repeat(100))
-  expect strip[0].trim().starts_with("96      100")
-  expect strip[2].ends_with("+36") and strip[3].ends_with("+68")
-  expect strip[4].trim() == "Your next move echoes on turn 202, and again on turn 404."
-}
-
 test "h shows and hides hints" {
   expect screen_after(2, "h").contains("Hint: go right →.")
   expect screen_after(2, "hddd").contains("Hint: rest for a turn.")
@@ -332,13 +253,6 @@ test "no key but undo loses a walk, in any room" (presses: List<Press>) {
     expect game.visit.crossing
       == Crossing.after_walk(game.visit.puzzle.room, histories.get(number)?.last() else [])
   }
-}
-
-test "a count of steps that's too wide isn't cut short" {
-  var game = App.new(2027, 1), session = ui.Session.new((80, 24))
-  for _ in 0..14_000 { game.play(:rest) }
-  lines = render(edit session, edit game).lines()
-  expect lines[strip_top + 2].ends_with("+6986") and lines[strip_top + 3].ends_with("+many")
 }
 
 // Whether a terminal with so few colors draws the run's text in the color of its background.
@@ -544,32 +458,6 @@ test "each room keeps its shown turn" {
   expect turn_after(1, "ddd[nssss[[[pn") == "turn 1 of 4"
 }
 
-test "the strip has the whole walk while the hall has the shown turn" {
-  expect hall_after(1, "dddd[[") == hall_after(1, "dd") and hall_after(1, "dd").contains("╔C═E╗")
-  expect strip_after(1, "dddd[[") == [
-    "           4♫      8       12      16      20      24      28      32",
-    "  @  → → → →C_ _ _ _ _ _ _ _ _ _ _ _ _ _ _ _ _ _ _ _ _ _ _ _ _ _ _ _ _ _ _",
-    "  ½    →   →E  →   →   _   _   _   _   _   _   _   _   _   _   _   _   _",
-    "  ¼        →       →       →       →       _       _       _       _",
-    "     Move 3 plays on turns 3, 6 and 12.",
-  ]
-}
-
-test "the marked move is drawn in reverse, however few colors there are" {
-  support = each(ColorSupport.no_color, :ansi16, :ansi256, :true_color)
-  var game = App.new(2027, 1), session = ui.Session.new((80, 24))
-  session.send_keys("dddd[[")
-  var terminal = tui.Pane.new(80, 24, 0)
-  rows = paint(edit session, edit game, support).runs()
-  _ = terminal.push(rows.map(row => tui.format_runs(row, support)).join("\r\n"))
-  for (lane, label, turn) in [(1, "@", 3), (2, "½", 6), (3, "¼", 12)] {
-    runs = terminal.frame(0).runs()[strip_top + lane]
-    in_reverse =
-      runs.map(run => if run.style.reverse { run.text } else { " ".repeat(run.text.char_count()) })
-    expect in_reverse.join("").trim_end() == "  {label}{" ".repeat(2 * turn)}→"
-  }
-}
-
 test "the colors can be read on each earlier turn too" {
   var game = App.new(2027, each(1..=lessons.count + 1))
   for move in copy game.visit.puzzle.walk { game.play(move) }
@@ -647,16 +535,6 @@ test "a crossed room can be revised, and keeps that change while she's away" {
   expect standing_after(1, "{keys}npu") == "ddddsdddd, turn 6 of 9"
   expect strip_after(1, "{keys}npu")[4].trim()
     == "Move 7 plays on turns 7, 14 and 28. The walk reaches the exit."
-}
-
-test "the cues and ║ stay while she's rewound, and follow a revision" {
-  keys = `wwdwdsd{`
-  expect turn_after(10, keys, seed: 100) == "turn 0 of 7"
-  strip = strip_after(10, keys, seed: 100)
-  expect strip[1].char_list()[5 + 2 * 7..5 + 2 * 8] == ['?', 'A']
-  expect strip[2].char_list()[5 + 2 * 13..5 + 2 * 14] == ['→', '║']
-  expect not strip_after(10, "{keys}d", seed: 100)[1].contains("?")
-  expect strip_after(10, "{keys}du", seed: 100) == strip
 }
 
 test "hints go by the moves up to the shown turn" {
