@@ -13,6 +13,8 @@ pub const usual_size = (80, 24)
 pub const hall_top = 1
 pub const strip_top = 15
 pub const rewound_keys_top = 20
+pub const message_top = 21
+pub const key_line = 23
 
 pub const across_room_1 = "ddddsdddd"
 
