@@ -133,13 +133,16 @@ fn exit_turn(hall: Room, walk: [Move]) -> Int? {
   play_out(hall, walk).find_where(scene => hall.rows[scene.spots[0].y][scene.spots[0].x] is :exit)
 }
 
-pub table key_of(move: Move) -> Char {
+table key_of(move: Move) -> Char {
   :up    => 'w'
   :down  => 's'
   :left  => 'a'
   :right => 'd'
   :rest  => '.'
 }
+
+// A walk, written as the keys that would type it.
+pub fn as_keys(walk: [Move]) -> Text { walk.map(move => "{key_of(move)}").join("") }
 
 fn move_of(key: Char) -> Move {
   Move.all.first_where(move => key_of(move) == key) else panic("not a move")

@@ -1,4 +1,4 @@
-// Walks for the tests that compare the game with the model.
+// Walks and keys for the tests that compare the game with the model.
 import random
 import ./lessons
 import ./notation { read_room }
@@ -22,3 +22,29 @@ pub fn crowded_walks(seed: Int) -> List<Sample> {
     Sample { hall, walk: List.filled_by(turns, _ => Move.all[rng.below(Move.all.size)]) }
   })
 }
+
+// Keys to string together at random. Some of them begin with a walk that one revision takes to the
+// exit, with moves to spare.
+const phrases: List<Text> = [
+  "w",
+  "a",
+  "s",
+  "d",
+  ".",
+  "[",
+  "[[[",
+  "]",
+  `{`,
+  `}`,
+  "i",
+  "x",
+  "u",
+  "r",
+  "n",
+  "p",
+  "rddddsdddd",
+  `r.ddddsddddww{`,
+  `rddd.adddddw{]]]`,
+]
+
+pub fn phrase(choice: u8) -> Text { phrases[choice % phrases.size] }

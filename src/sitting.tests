@@ -4,6 +4,7 @@ import colors { ColorSupport }
 import extra/term_ui as ui
 import extra/tui { Frame }
 import ./app { App, RoomNumber }
+import ./model { as_keys }
 import ./view
 
 pub const usual_seed = 2027
@@ -82,9 +83,17 @@ pub fn Sitting.ruler(self) -> Text { @strip()[0] }
 
 pub fn Sitting.caption(self) -> Text { "{@strip()[4].trim()}" }
 
+// The advice, the hint or what's said at the exit, on one line.
+pub fn Sitting.message(self) -> Text {
+  "{@lines()[message_top..key_line].map(line => line.trim()).join(" ").trim()}"
+}
+
 // What the header says of the turn, such as "turn 2 of 4".
 pub fn Sitting.turn(self) -> Text {
   header = @lines()[0]
   score = header.cut_text(" turn ").1 else panic("the header has no turn")
   "turn {score.cut_text(" · par").0}"
 }
+
+// The whole walk as keys, and then the turn, such as "dsd, turn 2 of 3".
+pub fn Sitting.standing(self) -> Text { "{as_keys(@game.visit.crossing.walk)}, {@turn()}" }

@@ -3,7 +3,8 @@ import extra/tui { Style }
 import ./app { RoomNumber }
 import ./crossing { Crossing }
 import ./lessons
-import ./model { Desk }
+import ./model { Desk, as_keys }
+import ./samples
 import ./notation { read_room, read_walk }
 import ./room { Figure, Note }
 
@@ -158,40 +159,6 @@ fn strip_after(number: RoomNumber, keys: Str, seed: Int = 2027) -> List<Text> {
   screen.lines()[strip_top..strip_top + 5].map(line => "{line.trim_end()}")
 }
 
-test "h shows and hides hints" {
-  expect screen_after(2, "h").contains("Hint: go right →.")
-  expect screen_after(2, "hddd").contains("Hint: rest for a turn.")
-  expect screen_after(2, "hdww").contains("rewind 2 turns with [.")
-  expect screen_after(2, "hdww[").contains("rewind 1 turn with [.")
-  expect not screen_after(2, "hh").contains("Hint") and not screen_after(2, "hn").contains("Hint")
-}
-
-test "showing and hiding hints between any keys changes nothing in the room" (
-  presses: List<(u8, Bool)>,
-) {
-  var plain = "", with_hints = ""
-  for (choice, toggles) in presses.first_items(12) {
-    plain += phrases[choice % phrases.size]
-    with_hints += phrases[choice % phrases.size] + if toggles { "h" } else { "" }
-  }
-
-  expect type_in(1, with_hints).0.visit == type_in(1, plain).0.visit
-}
-
-test "following the hints crosses a room from wherever the player has wandered" {
-  var game = App.new(2027, each(1..=8))
-  for move in read_walk(each("", "→→↓←·↑↑→→→→→")) { game.play(move) }
-  game.show_turn(each(0, 5, 12))
-  while game.visit.hint() is some(hint) {
-    match hint {
-      :play(move) => game.play(move)
-      :rewind(_) => game.show_turn(game.visit.shown_turn - 1)
-    }
-  }
-
-  expect game.visit.is_crossed()
-}
-
 test "the help covers the game, and nobody moves behind it" {
   expect screen_after(1, "?").contains("Your Slower Selves")
   expect walk_after("d?ddr") == [:right]
@@ -302,9 +269,6 @@ test "each room keeps its shown turn" {
   expect turn_after(1, "ddd[nssss[[[pn") == "turn 1 of 4"
 }
 
-// A walk, written as the keys that would type it.
-fn as_keys(walk: [Move]) -> Text { walk.map(move => "{model.key_of(move)}").join("") }
-
 fn keys_after(number: RoomNumber, keys: Str) -> Text {
   as_keys(type_in(number, keys).0.visit.crossing.walk)
 }
@@ -370,155 +334,6 @@ test "a crossed room can be revised, and keeps that change while she's away" {
   expect standing_after(1, "{keys}npu") == "ddddsdddd, turn 6 of 9"
   expect strip_after(1, "{keys}npu")[4].trim()
     == "Move 7 plays on turns 7, 14 and 28. The walk reaches the exit."
-}
-
-test "hints go by the moves up to the shown turn" {
-  expect screen_after(1, "dddddsddh").contains("Hint: go right →.")
-  expect screen_after(1, "dddddsddh[[[[").contains("Hint: go down ↓.")
-  keys = "dddddsddh[[[[s"
-  expect standing_after(1, keys) == "ddddssdd, turn 5 of 8"
-  expect screen_after(1, keys).contains("Hint: go right →.")
-  expect screen_after(1, "{keys}dddd").contains("Crossed in 9 turns")
-}
-
-// The keys that the hint on this screen asks for.
-fn hinted_keys(screen: Str) -> Text {
-  hint = screen.lines()[message_top..message_top + 2].join(" ")
-  for (words, key) in [
-    ("go up", "w"),
-    ("go down", "s"),
-    ("go left", "a"),
-    ("go right", "d"),
-    ("rest for", " "),
-  ] {
-    if hint.contains("Hint: {words}") { return key }
-  }
-
-  count = hint.cut_text("rewind ").1?.cut(' ').0.to_int() else panic("there's no hint")
-  "[".repeat(count)
-}
-
-// Follows the hints that are on the screen after these keys, and reads a new one before every key.
-// Returns the keys that they named, and what's said at the exit, as in "wd: Crossed in 9 turns".
-fn hinted_way(number: RoomNumber, keys: Str, seed: Int = 2027) -> Text {
-  var game = type_in(number, keys, seed: seed).0, session = ui.Session.new((80, 24)), way = ""
-  for _ in 0..100 {
-    screen = render(edit session, edit game)
-    if screen.contains("Crossed in") {
-      return "{way}: {screen.lines()[message_top].trim().cut(',').0}"
-    }
-
-    key = hinted_keys(screen).first_bytes(1)
-    way += key
-    session.send_keys(key)
-  }
-
-  panic("the hints go on and on: {way}")
-}
-
-test "one step from the exit, the hint is that step" {
-  expect screen_after(1, "dddddsddh").lines()[message_top].trim()
-    == "Hint: go right →. Press h to hide hints."
-  expect hinted_way(1, "dddddsddh") == "d: Crossed in 9 turns"
-}
-
-test "of two shortest ways, the hints take the room's own, or else the first" {
-  expect hinted_way(1, "ddddsssh") == "wwdddd: Crossed in 13 turns"
-  expect type_in(9, "waawasawdddwdddwsh", seed: 0).1.contains("Hint: go right →.")
-}
-
-test "if one step opens a door, the hint is that step" {
-  expect screen_after(2, "dddsah").lines()[message_top].trim()
-    == "Hint: go up ↑. Press h to hide hints."
-  expect type_in(2, "dddsahw").0.visit.crossing.opened_on == [some(6)]
-  expect hinted_way(2, "dddsah") == "wddddd: Crossed in 11 turns"
-}
-
-test "no step opens the door if she's already standing on its note" {
-  expect screen_after(1, "d.dddh").contains("rewind 4 turns with [.")
-}
-
-test "a door that opens after the shown turn isn't open yet" {
-  expect screen_after(1, "adddwdh").contains("Hint: go down ↓.")
-  expect screen_after(1, "adddwdh[").contains("Hint: go right →.")
-  expect screen_after(1, "adddwdh[[").contains("rewind 4 turns with [.")
-}
-
-test "a step that would open only the first of two doors isn't hinted, and the rewind counts down" {
-  expect type_in(5, "ssddds").0.visit.crossing.opened_on == [some(6), none]
-  expect hinted_way(5, "ssdddh") == "[[[[[dsssddwwsddddsddwdd: Crossed in 19 turns"
-  for presses, turns in ["5 turns", "4 turns", "3 turns", "2 turns", "1 turn"] {
-    expect screen_after(5, "ssdddh" + "[".repeat(presses)).contains("rewind {turns} with [.")
-  }
-
-  expect screen_after(5, "ssdddh[[[[[").contains("Hint: go right →.")
-}
-
-test "nor is it one move from the room's own walk" {
-  expect hinted_way(17, "dh", seed: 3).ends_with(": Crossed in 30 turns")
-  expect type_in(17, "dh", seed: 3).1.contains("rewind 1 turn with [.")
-  expect type_in(17, "dh[", seed: 3).1.contains("Hint: go up ↑.")
-}
-
-test "a rewind stops early if a step would open the only door" {
-  expect screen_after(2, "dddsaah").contains("rewind 3 turns with [.")
-  expect screen_after(2, "dddsaah[").contains("Hint: go up ↑.")
-  expect hinted_way(2, "dddsaah") == "[wddddd: Crossed in 11 turns"
-}
-
-test "the step may open the last of three doors" {
-  keys = "ssdwdwasdwdddwddsssawddwdddh"
-  expect type_in(18, "{keys}s", seed: 6).0.visit.crossing.opened_on[2] == 28
-  expect hinted_way(18, keys, seed: 6) == "swwddd: Crossed in 33 turns"
-}
-
-test "on the room's own walk, the hint is its next move, though another would open the last door" {
-  keys = "awwddwwasdssaddwdddd.adh"
-  expect type_in(19, "{keys}w", seed: 305).0.visit.crossing.are_all_doors_open()
-  expect hinted_way(19, keys, seed: 305) == "dsdddsddd: Crossed in 32 turns"
-}
-
-test "so the hints make par from turn 0, in rooms where that step leads the long way round" {
-  (seed, number) = each((305, 19), (1928, 18), (2295, 20))
-  par = App.new(seed, number).visit.puzzle.par()
-  expect hinted_way(number, "h", seed: seed).ends_with(": Crossed in {par} turns")
-}
-
-test "the caption may name a door's step that the hint passes over" {
-  expect type_in(11, "dd", seed: 20).0.visit.crossing.opened_on == [some(2), none]
-  expect type_in(11, "ddh", seed: 20).1.contains("rewind 1 turn with [.")
-  screen = type_in(11, "dh", seed: 20).1
-  expect screen.contains("step onto C with your next move.") and screen.contains("Hint: go down ↓.")
-  own = App.new(20, 11).visit.puzzle.walk
-  expect hinted_way(11, "h", seed: 20)
-    == "{as_keys(own).replace(".", " ")}: Crossed in {own.size} turns"
-}
-
-test "pressing each key that the screen's hints name crosses the room, after any keys" (
-  choices: List<u8>,
-  lesson: u8,
-) {
-  var game = App.new(2027, 1 + lesson % lessons.count), session = ui.Session.new((80, 24))
-  pool = `wasddd.[[]{}ixur`.char_list()
-  for move in copy game.visit.puzzle.walk[..lesson % game.visit.puzzle.par()] { game.play(move) }
-  session.send_keys(
-    choices.first_items(20).map(choice => "{pool[choice % pool.size]}").join("") + "h"
-  )
-  given = copy game.visit.puzzle
-  _ = render(edit session, edit game)
-  for _ in 0..game.visit.shown_turn + given.par() {
-    screen = render(edit session, edit game)
-    if screen.contains("Crossed in") { break }
-    expect hinted_keys(screen)
-      == match model.hint(given.room, given.walk, game.visit.shown_moves()) {
-        :play(move) => as_keys([move]).replace(".", " ")
-        :rewind(count) => "[".repeat(count)
-      }
-
-    session.send_keys(hinted_keys(screen).first_bytes(1))
-  }
-
-  expect render(edit session, edit game).contains("Crossed in")
 }
 
 test "the key line names [, and the other new keys are named just while she's rewound" {
@@ -607,33 +422,10 @@ fn check_sitting(keys: Str) {
   }
 }
 
-// Some of these begin with a walk that one revision takes to the exit, with moves to spare.
-const phrases: List<Text> = [
-  "w",
-  "a",
-  "s",
-  "d",
-  ".",
-  "[",
-  "[[[",
-  "]",
-  `{`,
-  `}`,
-  "i",
-  "x",
-  "u",
-  "r",
-  "n",
-  "p",
-  "rddddsdddd",
-  `r.ddddsddddww{`,
-  `rddd.adddddw{]]]`,
-]
-
 test "any keys rewind, revise and undo as they do in the model" (choices: List<u8>) {
   set_time_limit(120s)  // Each key is checked by typing its whole walk again.
 
-  keys = choices.first_items(12).map(choice => phrases[choice % phrases.size]).join("")
+  keys = choices.first_items(12).map(choice => samples.phrase(choice)).join("")
   check_sitting(keys + "uuuuuu")
 }
 
