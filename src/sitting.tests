@@ -2,9 +2,10 @@
 // A ui.Session stands in for the terminal.
 import colors { ColorSupport }
 import extra/term_ui as ui
-import extra/tui { Frame }
+import extra/tui { Event, Frame }
 import ./app { App, RoomNumber }
 import ./model { as_keys }
+import ./room { Move }
 import ./view
 
 pub const usual_seed = 2027
@@ -55,6 +56,11 @@ pub fn Sitting.press(edit self, keys: Str) {
   @redraw()
 }
 
+pub fn Sitting.send(edit self, event: Event) {
+  @session.send_event(event)
+  @redraw()
+}
+
 pub fn Sitting.wait(edit self, time: Duration) {
   @session.advance(time)
   @redraw()
@@ -95,5 +101,7 @@ pub fn Sitting.turn(self) -> Text {
   "turn {score.cut_text(" · par").0}"
 }
 
+pub fn Sitting.walk(self) -> List<Move> { @game.visit.crossing.walk }
+
 // The whole walk as keys, and then the turn, such as "dsd, turn 2 of 3".
-pub fn Sitting.standing(self) -> Text { "{as_keys(@game.visit.crossing.walk)}, {@turn()}" }
+pub fn Sitting.standing(self) -> Text { "{as_keys(@walk())}, {@turn()}" }
