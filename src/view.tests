@@ -1,156 +1,36 @@
-// A Session runs the view with no terminal.
-import extra/tui { Style }
-import ./app { RoomNumber }
 import ./lessons
-import ./notation { read_room, read_walk }
-import ./room { Figure, Note }
+import ./notation { read_walk }
+import ./sitting { across_room_1, key_line, play, resume, usual_size }
 
-fn paint(edit session: ui.Session, edit game: App, support: ColorSupport = :true_color) -> Frame {
-  session.render((edit provider) => with ui.View = edit provider { show(edit game, support) })
-}
-
-fn render(edit session: ui.Session, edit game: App) -> Text {
-  paint(edit session, edit game).text()
-}
-
-// Returns the state and the screen after these keys are typed in a room.
-fn type_in(
-  number: RoomNumber,
-  keys: Str,
-  size: (Int, Int) = (80, 24),
-  seed: Int = 2027,
-) -> (App, Text) {
-  var game = App.new(seed, number), session = ui.Session.new(size)
-  session.send_keys(keys)
-  screen = render(edit session, edit game)
-  (game, screen)
-}
-
-fn walk_after(keys: Str) -> List<Move> { type_in(1, keys).0.visit.crossing.walk }
-
-fn screen_after(number: RoomNumber, keys: Str) -> Text { type_in(number, keys).1 }
-
-const first_room_keys = "ddddsdddd"
+// The keys
 
 test "arrows and letters move, and Space rests" {
-  expect walk_after("\x1b[A\x1b[B\x1b[D\x1b[C ") == read_walk("↑↓←→·")
-  expect walk_after("wsad.") == read_walk("↑↓←→·")
+  expect play(1, "\x1b[A\x1b[B\x1b[D\x1b[C ").walk() == read_walk("↑↓←→·")
+  expect play(1, "wsad.").walk() == read_walk("↑↓←→·")
 }
 
 test "Backspace undoes where it sends Ctrl-H too, and shows no hint" {
-  expect turn_after(1, "dd\x08") == "turn 1" and not screen_after(1, "dd\x08").contains("Hint")
-  expect turn_after(1, "dd\x08\x7f") == "turn 0"
-}
-
-test "the largest hall fits on the screen with the strip" {
-  screen = screen_after(19, "")
-  expect screen.contains("Fugue") and screen.contains("EXIT")
-  expect screen.lines()[strip_top - 1].contains("▀▀▀▀▀")
-}
-
-test "a small terminal asks for more room" {
-  expect type_in(1, "", (79, 24)).1.contains("at least 80 by 24")
-  expect type_in(1, "", (80, 23)).1.contains("at least 80 by 24")
-}
-
-test "keys that are pressed while the terminal is too small are never played" {
-  var game = App.new(2027, 1), session = ui.Session.new((80, 24))
-  for (size, keys) in [((80, 24), "dd"), ((60, 20), "dnurh?"), ((80, 24), "")] {
-    session.resize(size)
-    session.send_keys(keys)
-    _ = render(edit session, edit game)
-  }
-
-  expect render(edit session, edit game) == screen_after(1, "dd")
-}
-
-test "whenever the notice is up, no key changes anything, then or later" {
-  size = each((79, 24), (80, 23), (200, 5), (20, 60), (1, 1), (0, 0))
-  var game = App.new(2027, 1), session = ui.Session.new((80, 24))
-  session.send_keys(each("", "dsrdd", "dd?", "dsd[[", first_room_keys))
-  _ = render(edit session, edit game)
-  (before, events) = (copy game, session.active_events())
-  expect not events.is_empty()
-
-  // These are all the keys that the game was listening for.
-  session.resize(size)
-  for event in events.filter(event => event is not :key(:char('q' | 'Q'), :plain)) {
-    session.send_event(event)
-    _ = render(edit session, edit game)
-    expect game == before and not session.has_quit()
-  }
-
-  session.resize((80, 24))
-  _ = render(edit session, edit game)
-  expect game == before
-}
-
-test "keys work just when the game is shown, and q works at any size" (columns: u8, rows: u8) {
-  var game = App.new(2027, 1), session = ui.Session.new((columns, rows))
-  session.send_keys("d")
-  is_shown = render(edit session, edit game).contains("Duet")
-  expect is_shown == (columns >= 80 and rows >= 24)
-    and is_shown == (game.visit.crossing.turn() == 1)
-  session.send_keys("q")
-  _ = render(edit session, edit game)
-  expect session.has_quit()
-}
-
-test "it draws on a terminal of any size" (columns: u8, rows: u8) {
-  _ = type_in(1, "d", (columns, rows))
-}
-
-test "the help covers the game, and nobody moves behind it" {
-  expect screen_after(1, "?").contains("Your Slower Selves")
-  expect walk_after("d?ddr") == [:right]
-  expect walk_after("?{each("?", "\r", " ")}s") == [:down]
-}
-
-// What the header says of the turn, such as "turn 2 of 4".
-fn turn_after(number: RoomNumber, keys: Str, seed: Int = 2027) -> Text {
-  (_, screen) = type_in(number, keys, seed: seed)
-  score = screen.cut_text(" turn ").1 else panic("the header has no turn")
-  "turn {score.cut_text(" · par").0}"
-}
-
-test "the key line names [, and the other new keys are named just while she's rewound" {
-  (keys, revising_keys) =
-    each(("dd", ""), ("dd[", `[ back  ] forward  { start  } end  i insert a rest  x delete move`))
-  lines = screen_after(1, keys).lines()
-  expect lines[23].trim()
-    == "←↑↓→ move space rest [ rewind u undo r restart n/p room h hint ? help q quit"
-  expect lines[20].trim() == revising_keys
-  expect lines[21..23].map(line => "{line.trim()}").join(" ") == lessons.all()[0].advice
-}
-
-test "the new keys are ignored in the help" {
-  key = each(`[]{}ix`.char_list())
-  expect screen_after(1, "dsdd[[?{key}?") == screen_after(1, "dsdd[[")
+  expect play(1, "dd\x08").turn() == "turn 1" and not play(1, "dd\x08").shows("Hint")
+  expect play(1, "dd\x08\x7f").turn() == "turn 0"
 }
 
 test "the game can be played with Caps Lock on" {
-  expect turn_after(1, "DD[I") == "turn 1 of 3"
-  expect turn_after(1, "DD[IU") == "turn 1 of 2"
+  expect play(1, "DD[I").turn() == "turn 1 of 3"
+  expect play(1, "DD[IU").turn() == "turn 1 of 2"
   keys = "DD[IURDDDDSDDDD"
-  expect screen_after(1, keys).contains("Crossed in 9 turns")
-  expect screen_after(1, "{keys}N").contains("Room 2  Rest")
-  expect screen_after(1, "{keys}NH").contains("Hint: go right →.")
-
-  var game = App.new(2027, 1), session = ui.Session.new((80, 24))
-  session.send_keys("{keys}NHQ")
-  _ = render(edit session, edit game)
-  expect session.has_quit()
+  expect play(1, keys).shows("Crossed in 9 turns")
+  expect play(1, "{keys}N").shows("Room 2  Rest")
+  expect play(1, "{keys}NH").shows("Hint: go right →.")
+  expect play(1, "{keys}NHQ").session.has_quit()
 }
 
 // The game after one more key, and whether she has quit, for each kind of screen that can be up.
 fn outcomes_of(key: Str) -> List<(App, Bool)> {
   var outcomes = List<(App, Bool)>()
-  for keys in ["", "dsd[[", "ddh", "dd?", "nd", first_room_keys] {
-    for size in [(80, 24), (60, 20)] {
-      var game = type_in(1, keys).0, session = ui.Session.new(size)
-      session.send_keys(key)
-      _ = render(edit session, edit game)
-      outcomes.push((game, session.has_quit()))
+  for keys in ["", "dsd[[", "ddh", "dd?", "nd", across_room_1] {
+    for size in [usual_size, (60, 20)] {
+      sitting = resume(play(1, keys).game, key, size)
+      outcomes.push((sitting.game, sitting.session.has_quit()))
     }
   }
 
@@ -172,4 +52,81 @@ test "a key does the same on every screen, whichever bytes the terminal sends fo
   )
 
   expect outcomes_of(other) == outcomes_of(usual)
+}
+
+// While the help is up
+
+test "the help covers the game, and nobody moves behind it" {
+  expect play(1, "?").shows("Your Slower Selves")
+  expect play(1, "d?ddr").walk() == [:right]
+  expect play(1, "?{each("?", "\r", " ")}s").walk() == [:down]
+}
+
+test "the keys that rewind and revise are ignored in the help" {
+  key = each(`[]{}ix`.char_list())
+  expect play(1, "dsdd[[?{key}?").screen() == play(1, "dsdd[[").screen()
+}
+
+// The layout
+
+test "the largest hall fits on the screen with the strip" {
+  sitting = play(19, "")
+  expect sitting.shows("Fugue") and sitting.shows("EXIT")
+  expect sitting.lines()[strip_top - 1].contains("▀▀▀▀▀")
+}
+
+test "the key line names [, and the keys that revise are named just while she's rewound" {
+  (keys, revising_keys) =
+    each(("dd", ""), ("dd[", `[ back  ] forward  { start  } end  i insert a rest  x delete move`))
+  sitting = play(1, keys)
+  expect sitting.lines()[key_line].trim()
+    == "←↑↓→ move space rest [ rewind u undo r restart n/p room h hint ? help q quit"
+  expect sitting.lines()[20].trim() == revising_keys
+  expect sitting.message() == lessons.all()[0].advice
+}
+
+test "the game draws on a terminal of any size" (columns: u8, rows: u8) {
+  _ = play(1, "d", size: (columns, rows))
+}
+
+// While the terminal is too small
+
+test "a small terminal asks for more room" {
+  expect play(1, "", size: each((79, 24), (80, 23))).shows("at least 80 by 24")
+}
+
+test "keys that are pressed while the terminal is too small are never played" {
+  var sitting = play(1, "dd")
+  sitting.session.resize((60, 20))
+  sitting.press("dnurh?")
+  sitting.session.resize(usual_size)
+  sitting.redraw()
+  sitting.redraw()  // A key that had been kept would be played by now.
+  expect sitting.screen() == play(1, "dd").screen()
+}
+
+test "whenever the notice is up, no key changes anything, then or later" {
+  size = each((79, 24), (80, 23), (200, 5), (20, 60), (1, 1), (0, 0))
+  var sitting = play(1, each("", "dsrdd", "dd?", "dsd[[", across_room_1))
+  (before, events) = (copy sitting.game, sitting.session.active_events())
+  expect not events.is_empty()
+
+  // These are all the keys that the game was listening for.
+  sitting.session.resize(size)
+  for event in events.filter(event => event is not :key(:char('q' | 'Q'), :plain)) {
+    sitting.send(event)
+    expect sitting.game == before and not sitting.session.has_quit()
+  }
+
+  sitting.session.resize(usual_size)
+  sitting.redraw()
+  expect sitting.game == before
+}
+
+test "keys work just when the game is shown, and q works at any size" (columns: u8, rows: u8) {
+  var sitting = play(1, "d", size: (columns, rows))
+  is_shown = sitting.shows("Duet")
+  expect is_shown == (columns >= 80 and rows >= 24) and is_shown == (sitting.walk().size == 1)
+  sitting.press("q")
+  expect sitting.session.has_quit()
 }
