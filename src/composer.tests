@@ -18,12 +18,15 @@ test "every form gives rooms whose doors open on the turns that the advice names
   for index in 0..20 { check_room(2027, index) }
 }
 
-test "so does any seed" (seed: Int, index: u8) {
+test "any seed gives rooms whose doors open on the turns that the advice names" (
+  seed: Int,
+  index: u8,
+) {
   set_time_limit(120s)
   check_room(seed, index % 20)
 }
 
-test "so do the largest and smallest seeds, and the furthest room" {
+test "the furthest room can be made and crossed, with the largest and smallest seeds" {
   check_room(each(Int.min_value(), -1, 0, Int.max_value()), Int.max_value())
 }
 

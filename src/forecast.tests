@@ -16,7 +16,7 @@ test "the pending steps are the moves that each echo still owes" {
   expect ahead.step_on(20, :quarter)?.move == :up and ahead.step_on(12, :half) is none
 }
 
-test "it foresees a door that the echoes open by themselves, and their steps through it" {
+test "the forecast has a door that the echoes open by themselves, and their steps through it" {
   ahead = forecast_after(["@####", "h.E1.", "qC###"], ["CE"], "→→→")
   expect ahead.later.opened_on == [4] and not ahead.now.is_open(0)
   expect ahead.later.spot(:half).x == 3
@@ -52,7 +52,7 @@ test "a door that opened on an earlier turn isn't cued again" {
   expect ahead.cues(30).is_empty()
 }
 
-test "nor is one that the echoes are going to open first" {
+test "a door isn't cued if the echoes are going to open it first" {
   ahead = forecast_after(["@.C#.", "h.E1.", "qC.#."], ["CE"], "→→←")
   expect ahead.now.opened_on == [none] and ahead.later.opened_on == [4]
   expect ahead.step_on(12, :quarter)?.note == :c
@@ -117,7 +117,9 @@ test "the cues along the lessons' walks are the right ones, and open doors when 
   expect samples.lesson_walks().sum(sample => check_cues(sample)) >= 20
 }
 
-test "so are those in a crowded room" (seed: Int) {
+test "the cues in a crowded room are the right ones, and open doors when they're played" (
+  seed: Int,
+) {
   for sample in samples.crowded_walks(seed) { _ = check_cues(sample) }
 }
 

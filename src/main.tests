@@ -45,12 +45,12 @@ test "the terminal is put back after SIGTERM" {
   expect Terminal.mode is :normal and Signals.exit_signal == :term
 }
 
-test "it says so if there's no terminal" {
+test "without a terminal, the program says so and exits with 1" {
   Terminal.attached = false
   expect main() == 1 and Log.lines.any(line => line.contains("can't use the terminal"))
 }
 
-test "it starts where the options say, and says how to come back" {
+test "the game starts where the options say, and says how to come back" {
   run_as_written()
   Env.arguments = ["--seed", "42", "--room", "6"]
   Stdin.after(1s, "n")
