@@ -14,6 +14,11 @@ test "crossing a room ends the walk, and Enter leads to the next" {
   expect play(1, "d\r").game.number == 1
 }
 
+test "a walk that's shorter than the room's own is under par" {
+  expect play(7, "dddwsswwdddwdd", seed: 8).message()
+    == "Crossed in 14 turns, 2 under par. Bravo! Press Enter for the next room."
+}
+
 test "n and p change rooms" {
   expect play(1, "nnp").shows("Room 2  Rest")
   expect play(1, "p").game.number == 1
@@ -24,6 +29,18 @@ test "generated rooms follow the lessons, and are the same on a second visit" {
   expect play(5, "n").shows("Room 6  Canon in")
   expect play(5, "nddnpr").screen() == play(6, "").screen()
   expect play(6, "ddnp").screen() == play(6, "dd").screen()
+}
+
+test "after room 19, the harder kinds of room come round again" {
+  rooms = List.filled_by(6, at => play(20 + at, "", seed: 6).game.visit.puzzle)
+  expect rooms.map(each => "{each.title}, par {each.par()}") == [
+    "Fugue in G major, par 34",
+    "Pavane in F major, par 29",
+    "Nocturne in C major, par 28",
+    "Sarabande in F major, par 28",
+    "Chaconne in C major, par 29",
+    "Fugue in D minor, par 35",
+  ]
 }
 
 test "each room keeps its walk and all that can be undone in it, and undo never changes rooms" {

@@ -23,6 +23,21 @@ test "the hall shows where each echo is going" {
   expect sitting.shows(" ½  •    ½") and sitting.shows(" ¼      •    •    ¼")
 }
 
+test "the outer wall has an opening at each doorway and at the exit, and nowhere else" {
+  expect play(3, "").hall().filter(line => not line.is_empty()).map(line => "{line.trim()}") == [
+    "▄▄▄▄▄▄▄▄▄▄▄▄▄▄▄▄▄▄▄▄▄▄▄▄▄▄▄▄▄▄▄▄▄▁▁▁▄▄▄▄▄▄▄▄",
+    "░░  ·  █████  ·    ·    ·  █████  ·   (A) ██",
+    "░░  @  █████               █████  ½       ██",
+    "██  ·  █████  ·  █████  ·  █████████████████",
+    "██     █████     █████     █████████████████",
+    "██  ·  █████ (F) █████  ·  ╔F═A╗  ·   EXIT░░",
+    "██     █████     █████     ╚═══╝      »»» ░░",
+    "██  ·    ·    ·  █████  ·  █████████████████",
+    "██               █████  ¼  █████████████████",
+    "▀▀▀▀▀▀▀▀▀▀▀▀▀▀▀▀▀▀▀▀▀▀▀▔▔▔▀▀▀▀▀▀▀▀▀▀▀▀▀▀▀▀▀▀",
+  ]
+}
+
 // The remaining tests read each tile back off the drawing, and compare it with the model.
 
 const marks = ["@", "½", "¼"]

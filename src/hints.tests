@@ -184,6 +184,18 @@ test "h shows and hides hints" {
   expect not play(2, "hh").shows("Hint") and not play(2, "hn").shows("Hint")
 }
 
+test "the hints stay on through a restart, an undo and a crossing, which has none" {
+  go_right = "Hint: go right →. Press h to hide hints."
+  var sitting = play(1, "hddr")
+  expect sitting.message() == go_right
+  sitting.press("u")
+  expect sitting.message() == go_right
+  sitting.press("ddsdddd")
+  expect sitting.shows("Crossed in 9 turns") and not sitting.shows("Hint")
+  sitting.press("[")
+  expect sitting.message() == go_right
+}
+
 test "showing and hiding hints between any keys changes nothing in the room" (
   presses: List<(u8, Bool)>,
 ) {

@@ -26,6 +26,15 @@ test "Ctrl-C isn't a success" {
   expect main() == 130
 }
 
+test "after Ctrl-C too, the program says how to come back to the room" {
+  run_as_written()
+  Env.arguments = ["--seed", "6", "--room", "18"]
+  Stdin.after(1s, "n")
+  Stdin.after(2s, "\x03")
+  expect main() == 130
+  expect Stdout.out.ends_with("To come back to this room, add --seed 6 --room 19\n")
+}
+
 test "only q and Ctrl-C work while the terminal is too small" {
   run_as_written()
   (key, exit_code) = each(("q", 0), ("Q", 0), ("\x03", 130))

@@ -78,7 +78,7 @@ pub fn Sitting.screen(self) -> Text { @frame.text() }
 pub fn Sitting.shows(self, text: Str) -> Bool { @screen().contains(text) }
 
 // The screen's rows, without the spaces at their ends.
-pub fn Sitting.lines(self) -> List<Text> { @screen().lines().map(line => "{line.trim_end()}") }
+pub fn Sitting.lines(self) -> List<Text> { @screen().split('\n').map(line => "{line.trim_end()}") }
 
 pub fn Sitting.hall(self) -> List<Text> { copy @lines()[hall_top..strip_top] }
 

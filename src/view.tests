@@ -62,6 +62,13 @@ test "the help covers the game, and nobody moves behind it" {
   expect play(1, "?{each("?", "\r", " ")}s").walk() == [:down]
 }
 
+test "Escape closes the help, and the keys then work again" {
+  var sitting = play(1, "d?\x1b")
+  expect not sitting.shows("Your Slower Selves") and sitting.turn() == "turn 1"
+  sitting.press("s")
+  expect sitting.turn() == "turn 2"
+}
+
 test "the keys that rewind and revise are ignored in the help" {
   key = each(`[]{}ix`.char_list())
   expect play(1, "dsdd[[?{key}?").screen() == play(1, "dsdd[[").screen()
@@ -83,6 +90,16 @@ test "the key line names [, and the keys that revise are named just while she's 
     == "←↑↓→ move space rest [ rewind u undo r restart n/p room h hint ? help q quit"
   expect sitting.lines()[20].trim() == revising_keys
   expect sitting.message() == lessons.all()[0].advice
+}
+
+test "on a larger terminal the game is in the middle, and the rest is blank" {
+  (columns, rows) = each((100, 30), (101, 31))
+  var expected = List<Text>.filled(rows, "")
+  for row, line in play(1, "dd").lines() {
+    expected[3 + row] = "{(" ".repeat(10) + line).trim_end()}"
+  }
+
+  expect play(1, "dd", size: (columns, rows)).lines() == expected
 }
 
 test "the game draws on a terminal of any size" (columns: u8, rows: u8) {
