@@ -1,4 +1,6 @@
 // The state of a sitting, and what the player can do to it. It knows nothing about the screen.
+part proofs/following_hints, proofs/undo
+
 import ./composer
 import ./crossing { Crossing, is_decided_by_its_walk, is_not_won_early }
 import ./hints
@@ -276,201 +278,4 @@ spec fn App.keeps_every_room(self, before: App) -> Bool {
 
 spec fn App.visit_to(self, number: RoomNumber) -> Visit? {
   if number == @number { @visit } else { @elsewhere.get(number)?.value }
-}
-
-// Undoing a move puts back the whole sitting, except that the ripples stop. That goes for a new
-// move and a replaced one, whichever turn she has gone to since.
-fn played_and_undone(take game: App, move: Move, turn: Int) -> App {
-  require not game.visit.is_crossed()
-    and game.visit.crossing.walk.get(game.visit.shown_turn) != move
-  claim result == App { ..old game, ripple_radius: none }
-
-  spec before = game.visit.crossing
-  game.play(move)
-  game.show_turn(turn)
-  game.undo()
-  proof comes_back_whole(game.visit.crossing, before)
-  game
-}
-
-// So does undoing an inserted rest, a deleted move or a restart.
-fn inserted_and_undone(take game: App, turn: Int) -> App {
-  require game.visit.is_rewound()
-  claim result == App { ..old game, ripple_radius: none }
-
-  spec before = game.visit.crossing
-  game.insert_rest()
-  game.show_turn(turn)
-  game.undo()
-  proof comes_back_whole(game.visit.crossing, before)
-  game
-}
-
-fn deleted_and_undone(take game: App, turn: Int) -> App {
-  require game.visit.is_rewound()
-  claim result == App { ..old game, ripple_radius: none }
-
-  spec before = game.visit.crossing
-  game.delete_move()
-  game.show_turn(turn)
-  game.undo()
-  proof comes_back_whole(game.visit.crossing, before)
-  game
-}
-
-fn restarted_and_undone(take game: App) -> App {
-  require game.visit.crossing.turn() > 0
-  claim result == App { ..old game, ripple_radius: none }
-
-  spec before = game.visit.crossing
-  game.restart()
-  game.undo()
-  proof comes_back_whole(game.visit.crossing, before)
-  game
-}
-
-// Playing a walk again as far as the exit drops none of it, and gives the same crossing.
-proof fn comes_back_whole(restored: Crossing, before: Crossing) {
-  require restored.room == before.room and before.stops_at_exit()
-  require restored.walk.is_prefix_of(before.walk)
-    and (restored.walk == before.walk or restored.is_won())
-  claim restored == before
-
-  is_not_won_early(restored, before)
-  is_decided_by_its_walk(restored, before)
-}
-
-// A room is as it was left.
-fn left_and_returned(take game: App) -> App {
-  require game.number < Int.max_value()
-  claim result.number == (old game).number and result.visit == (old game).visit
-
-  game.next_room()
-  game.previous_room()
-  game
-}
-
-// However she came by a walk, typing its moves afresh gives just the same crossing.
-fn typed_afresh(original: Visit, take game: App) -> App {
-  require game.visit.puzzle == original.puzzle and game.visit.crossing.walk.is_empty()
-  claim result.visit.crossing == original.crossing and not result.visit.is_rewound()
-
-  for move in original.crossing.walk {
-    invariant game.visit.puzzle == original.puzzle and not game.visit.is_rewound()
-
-    proof is_not_won_early(game.visit.crossing, original.crossing)
-    game.play(move)
-  }
-
-  proof is_decided_by_its_walk(game.visit.crossing, original.crossing)
-  game
-}
-
-// Presses the one key that the hint names, so a rewind goes back just one turn.
-fn App.follow_hint(edit self) {
-  match @visit.hint() {
-    some(:play(move)) => @play(move)
-    some(:rewind(_)) => @show_turn(@visit.shown_turn - 1)
-    none => {}
-  }
-}
-
-// From any walk and any turn, the hints cross the room, though she reads one before every key. It
-// takes no more keys than the shown turn, par, and the distance to the exit from the farthest spot.
-fn led_by_hints(take game: App, farthest: Size) -> App {
-  proved require hints.is_within(game.visit.puzzle, farthest)
-  claim result.visit.is_crossed() and result.is_in_same_room(old game)
-
-  most = game.visit.shown_turn + game.visit.puzzle.par() + farthest
-  var now = game.visit.shown_crossing()
-  proof hints.has_few_left(game.visit.puzzle, now, farthest)  // The count starts within `most`.
-  for followed in 0..most {
-    invariant now.room == game.visit.puzzle.room and now.walk == game.visit.shown_moves()
-    invariant followed + hints.most_left(game.visit.puzzle, now, farthest) <= most
-
-    if now.is_won() { break }
-    proof is_decided_by_its_walk(now, game.visit.shown_crossing())
-    proof ends_on_the_shown_turn(game.visit, now)
-    now = hints.followed(game.visit.puzzle, now)
-    game.follow_hint()
-  }
-
-  proof hints.has_few_left(game.visit.puzzle, now, farthest)
-  proof ends_on_the_shown_turn(game.visit, now)
-  game
-}
-
-// If she moves or rests as a hint says, the next hint isn't to rewind, and so no later one is.
-fn led_onward(take game: App) -> App {
-  require game.visit.hint() is some(:play(_))
-  claim result.visit.hint() is not some(:rewind(_))
-
-  now = game.visit.shown_crossing()
-  proof ends_on_the_shown_turn(game.visit, now)
-  next = hints.followed(game.visit.puzzle, now)
-  game.follow_hint()
-  proof is_decided_by_its_walk(next, game.visit.shown_crossing())
-  game
-}
-
-// From turn 0, whatever walk she has, the hints cross the room on par or better.
-fn led_from_the_start(take game: App) -> App {
-  require game.visit.shown_turn == 0
-  claim result.visit.is_crossed() and result.is_in_same_room(old game)
-  claim result.visit.crossing.turn() <= result.visit.puzzle.par()
-
-  var now = game.visit.shown_crossing()
-  for turn in 0..game.visit.puzzle.par() {
-    invariant now.room == game.visit.puzzle.room and now.walk == game.visit.shown_moves()
-    invariant game.is_in_same_room(old game) and game.visit.shown_turn == turn
-    invariant hints.will_make_par(game.visit.puzzle, now)
-
-    if now.is_won() { break }
-    proof is_decided_by_its_walk(now, game.visit.shown_crossing())
-    proof ends_on_the_shown_turn(game.visit, now)
-    now = hints.followed(game.visit.puzzle, now)
-    game.follow_hint()
-  }
-
-  proof puzzle.has_a_way_out(game.visit.puzzle, now)
-  proof its_own_walk_crosses(game.visit.puzzle, now)
-  proof ends_on_the_shown_turn(game.visit, now)
-  game
-}
-
-// Once every door is open, the hints reach the exit as soon as any other way on from the shown
-// turn.
-fn led_to_the_exit(take game: App, rival: Crossing) -> App {
-  require game.visit.shown_crossing().are_all_doors_open()
-  require rival.room == game.visit.puzzle.room and rival.is_won()
-  proved require game.visit.shown_moves().is_prefix_of(rival.walk)
-  claim result.visit.is_crossed() and result.visit.crossing.turn() <= rival.turn()
-
-  var now = game.visit.shown_crossing()
-  proof puzzle.no_way_is_shorter(game.visit.puzzle, now, rival)
-  for turn in game.visit.shown_turn..rival.turn() {
-    invariant now.room == game.visit.puzzle.room and now.walk == game.visit.shown_moves()
-    invariant game.visit.shown_turn == turn and now.are_all_doors_open()
-    invariant turn + game.visit.puzzle.distance_left(now) <= rival.turn()
-
-    if now.is_won() { break }
-    proof is_decided_by_its_walk(now, game.visit.shown_crossing())
-    some(:play(step)) = game.visit.hint() else break
-    proof ends_on_the_shown_turn(game.visit, now)
-    game.play(step)
-    now = now.after(step)
-  }
-
-  proof puzzle.has_a_way_out(game.visit.puzzle, now)
-  proof ends_on_the_shown_turn(game.visit, now)
-  game
-}
-
-// If she's at the exit on the shown turn, no moves follow it.
-proof fn ends_on_the_shown_turn(visit: Visit, shown: Crossing) {
-  require shown.room == visit.puzzle.room and shown.walk == visit.shown_moves()
-  claim shown.is_won() == visit.is_crossed()
-
-  is_not_won_early(shown, visit.crossing)
-  if shown.walk == visit.crossing.walk { is_decided_by_its_walk(shown, visit.crossing) }
 }
