@@ -2,11 +2,11 @@
 // acts out her keys, so that its claim can say how they end.
 part of app
 
-// Presses the one key that the hint names, so a rewind goes back just one turn.
-fn App.follow_hint(edit self) {
-  match @visit.hint() {
-    some(:play(move)) => @play(move)
-    some(:rewind(_)) => @show_turn(@visit.shown_turn - 1)
+// She reads the hint and presses the one key that it names, so a rewind goes back just one turn.
+fn do_as_hinted(edit game: App) {
+  match game.visit.hint() {
+    some(:play(move)) => game.play(move)
+    some(:rewind(_)) => game.show_turn(game.visit.shown_turn - 1)
     none => {}
   }
 }
@@ -28,7 +28,7 @@ fn led_by_hints(take game: App, farthest: Size) -> App {
     proof is_decided_by_its_walk(now, game.visit.shown_crossing())
     proof ends_on_the_shown_turn(game.visit, now)
     now = hints.followed(game.visit.puzzle, now)
-    game.follow_hint()
+    do_as_hinted(edit game)
   }
 
   proof hints.has_few_left(game.visit.puzzle, now, farthest)
@@ -44,7 +44,7 @@ fn led_onward(take game: App) -> App {
   now = game.visit.shown_crossing()
   proof ends_on_the_shown_turn(game.visit, now)
   next = hints.followed(game.visit.puzzle, now)
-  game.follow_hint()
+  do_as_hinted(edit game)
   proof is_decided_by_its_walk(next, game.visit.shown_crossing())
   game
 }
@@ -65,7 +65,7 @@ fn led_from_the_start(take game: App) -> App {
     proof is_decided_by_its_walk(now, game.visit.shown_crossing())
     proof ends_on_the_shown_turn(game.visit, now)
     now = hints.followed(game.visit.puzzle, now)
-    game.follow_hint()
+    do_as_hinted(edit game)
   }
 
   proof puzzle.has_a_way_out(game.visit.puzzle, now)
@@ -91,10 +91,9 @@ fn led_to_the_exit(take game: App, rival: Crossing) -> App {
 
     if now.is_won() { break }
     proof is_decided_by_its_walk(now, game.visit.shown_crossing())
-    some(:play(step)) = game.visit.hint() else break
     proof ends_on_the_shown_turn(game.visit, now)
-    game.play(step)
-    now = now.after(step)
+    now = hints.followed(game.visit.puzzle, now)
+    do_as_hinted(edit game)
   }
 
   proof puzzle.has_a_way_out(game.visit.puzzle, now)

@@ -48,6 +48,12 @@ pub fn followed(given: Puzzle, now: Crossing) -> Crossing {
     result.turn() == now.turn() + 1 and will_make_par(given, result)
   }
 
+  claim if now.are_all_doors_open() {
+    result.turn() == now.turn() + 1
+      and result.are_all_doors_open()
+      and given.distance_left(result) == given.distance_left(now) - 1
+  }
+
   proof its_own_walk_crosses(given, now)
   proof puzzle.its_own_walk_is_no_shorter(given, now)
   match choose(given, now) {
