@@ -121,6 +121,11 @@ pub fn Crossing.spot(self, figure: Figure) -> Spot {
   @part(figure).last()?.to else @room.doorway(figure)
 }
 
+// Where the player stood at the end of that turn, which has been played.
+pub spec fn Crossing.lead_spot_after(self, turn: Int) -> Spot {
+  @part(:lead).get(turn - 1)?.to else @room.doorway(:lead)
+}
+
 // Returns none if the figure sat that turn out, or the turn hasn't been played.
 pub fn Crossing.step_on(self, turn: Size, figure: Figure) -> Step? {
   if turn % figure.period != 0 { return none }
@@ -267,18 +272,6 @@ pub proof fn takes_the_same_steps(start: Crossing, whole: Crossing) {
   claim start.part(:lead).is_prefix_of(whole.part(:lead))
 
   agree_through(start, whole, start.turn())
-}
-
-pub proof fn undo_restores_everything(before: Crossing, move: Move) {
-  claim made_and_undone(before, move) == before
-}
-
-fn made_and_undone(take crossing: Crossing, move: Move) -> Crossing {
-  claim result == old crossing
-
-  crossing.advance(move)
-  crossing.undo()
-  crossing
 }
 
 // What the figure will do on the coming turn, if the player makes `move`.

@@ -1,5 +1,14 @@
-// Shows that a crossing depends on nothing but its room and its moves.
+// Shows that a crossing depends on nothing but its room and its moves, and that undo is exact.
 part of crossing
+
+// Undoing a move restores everything. The game never runs this, which is only here for its claim.
+fn made_and_undone(take crossing: Crossing, move: Move) -> Crossing {
+  claim result == old crossing
+
+  crossing.advance(move)
+  crossing.undo()
+  crossing
+}
 
 // Two crossings that begin with the same moves are the same up to that turn.
 proof fn agree_through(one: Crossing, other: Crossing, turn: Size) {

@@ -34,24 +34,22 @@ pub proof fn its_own_walk_is_no_shorter(given: Puzzle, now: Crossing) {
   }
 }
 
-spec fn spot_on(attempt: Crossing, turn: Int) -> Spot {
-  attempt.part(:lead).get(turn - 1)?.to else attempt.room.doorway(:lead)
-}
-
 spec fn Puzzle.distance_from(self, spot: Spot) -> Int { @distances.get(spot) else 0 }
 
 proof fn gains_at_most_one_a_turn(given: Puzzle, attempt: Crossing, first: Size, last: Size) {
   require attempt.room == given.room and last <= attempt.turn()
-  claim given.distances.has(spot_on(attempt, last))
+  claim given.distances.has(attempt.lead_spot_after(last))
   claim if first <= last {
-    given.distance_from(spot_on(attempt, first)) - given.distance_from(spot_on(attempt, last))
+    given.distance_from(attempt.lead_spot_after(first))
+        - given.distance_from(attempt.lead_spot_after(last))
       <= last - first
   }
 
   if last > 0 {
     gains_at_most_one_a_turn(given, attempt, first, last - 1)
     step = attempt.part(:lead)[last - 1]
-    prove step.from == spot_on(attempt, last - 1) and step.to == spot_on(attempt, last)
+    prove step.from == attempt.lead_spot_after(last - 1)
+      and step.to == attempt.lead_spot_after(last)
     prove fits_its_neighbors(given.room, given.distances, step.from, given.distance_from(step.from))
     prove step.to == step.from
       or (step.to == step.from.after(step.move) and given.room.tile(step.to) is not :wall)

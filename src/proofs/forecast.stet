@@ -65,7 +65,7 @@ proof fn follows_the_way(ahead: Forecast, moves: [Move], actual: Crossing, count
   require ahead.foresaw_doors(actual, actual.turn()) and count <= moves.size
   require ahead.now.room.tile(ahead.now.spot(:lead)) is not :wall
   claim ahead.now.room.tile(ahead.spot_after(moves[..count])) is not :wall
-  claim lead_after(actual, ahead.now.turn() + count) == ahead.spot_after(moves[..count])
+  claim actual.lead_spot_after(ahead.now.turn() + count) == ahead.spot_after(moves[..count])
 
   turn = ahead.now.turn() + count
   if count == 0 {
@@ -85,8 +85,4 @@ proof fn follows_the_way(ahead: Forecast, moves: [Move], actual: Crossing, count
     prove target.x == step.from.x + step.move.dx and target.y == step.from.y + step.move.dy
     prove step.to == if ahead.is_passable(target.x, target.y, turn) { target } else { step.from }
   }
-}
-
-spec fn lead_after(crossing: Crossing, turn: Int) -> Spot {
-  crossing.part(:lead).get(turn - 1)?.to else crossing.room.doorway(:lead)
 }
