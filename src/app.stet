@@ -3,9 +3,9 @@ part proofs/following_hints, proofs/undo
 
 import ./composer
 import ./crossing { Crossing, is_decided_by_its_walk, is_not_won_early }
-import ./hints
+import ./hints { Hint }
 import ./lessons
-import ./puzzle { Hint, Puzzle, its_own_walk_crosses }
+import ./puzzle { Puzzle, its_own_walk_crosses }
 import ./ripples { Radius }
 import ./room { Move }
 

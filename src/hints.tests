@@ -40,6 +40,13 @@ fn follow(given: Puzzle, start: [Move]) -> List<Move> {
   now.walk
 }
 
+test "a hint gives the next move, or the number of turns to rewind" {
+  given = read_puzzle(["@.#C1>", "h...##", "q#####"], ["C"], "→·↓→→↑→→")
+  expect hint_after(given, "") == :play(:right) and hint_after(given, "→") == :play(:rest)
+  expect hint_after(given, "→↓→") == :rewind(2) and hint_after(given, "↓·→→↑") == :rewind(5)
+  expect hint_after(given, "→·↓→→↑→→") is none
+}
+
 test "the way out goes around walls, to the nearest exit" {
   given = read_puzzle(["@C1..#>", "hq#....", "###....", "###>..."], ["C"], "→→→→↓→→↑")
   expect follow(given, []) == read_walk("→→→↓↓↓")

@@ -1,6 +1,6 @@
 // A slow, plain version of the rules, for tests to compare against. It follows the spec's words,
 // with a queue of moves for each figure, and calls none of the code that it checks.
-import ./puzzle { Hint }
+import ./hints { Hint }
 import ./room { Move, Note, Room, Spot }
 
 // A move as a figure performed it.
@@ -153,18 +153,18 @@ const steps_in_order: List<Move> = [:up, :down, :left, :right]
 // The hint after these moves, which haven't reached the exit, in a room that was built around
 // `own`.
 pub fn hint(hall: Room, own: [Move], moves: [Move]) -> Hint {
-  usual = usual_hint(own, moves)
+  along = along_own_walk(own, moves)
   if not scene_after(hall, moves).is_open.has(false) {
     ways = steps_in_order.filter(step => begins_a_shortest_way(hall, moves, step))
-    return if ways.any(step => usual == :play(step)) { usual } else { :play(ways[0]) }
+    return if ways.any(step => along == :play(step)) { along } else { :play(ways[0]) }
   }
 
-  if usual is :play(_) { return usual }
+  if along is :play(_) { return along }
   opening = steps_in_order.filter(step => leaves_every_door_open(hall, moves, step))
-  if opening.is_empty() { usual } else { :play(opening[0]) }
+  if opening.is_empty() { along } else { :play(opening[0]) }
 }
 
-fn usual_hint(own: [Move], moves: [Move]) -> Hint {
+fn along_own_walk(own: [Move], moves: [Move]) -> Hint {
   var kept = moves.size
   while moves[..kept] != own.first_items(kept) { kept -= 1 }
   if kept == moves.size { :play(own[kept]) } else { :rewind(moves.size - kept) }

@@ -29,29 +29,6 @@ pub fn Puzzle.checked(title: Str, advice: Str, take hall: Room, take walk: List<
 // The number of turns to match. A shorter walk may exist.
 pub fn Puzzle.par(self) -> Size { @walk.size }
 
-pub type Hint = play(Move) | rewind(Size)
-
-// Leads the player along the puzzle's own walk, or back to where she left it.
-// Returns none if she has finished that walk.
-pub fn Puzzle.hint(self, so_far: [Move]) -> Hint? {
-  claim match result {
-    none => so_far == @walk
-    some(:play(move)) => (so_far + [move]).is_prefix_of(@walk)
-    // It goes back just far enough.
-    some(:rewind(count)) => 1 <= count <= so_far.size
-      and so_far[..so_far.size - count].is_prefix_of(@walk)
-      and not so_far[..so_far.size - count + 1].is_prefix_of(@walk)
-  }
-
-  var shared_moves: Size = 0
-  while shared_moves < so_far.size and @walk.get(shared_moves) == so_far[shared_moves] {
-    shared_moves += 1
-  }
-
-  if shared_moves < so_far.size { return :rewind(so_far.size - shared_moves) }
-  :play(try @walk.get(shared_moves))
-}
-
 // Whether the walk opens every door, and reaches the exit with its last move and no sooner.
 fn crosses(hall: Room, walk: [Move]) -> Bool {
   attempt = Crossing.until_exit(hall, walk)

@@ -27,12 +27,3 @@ test "each of several doors has to be in the way" {
 test "a walk can't reach the exit early, and then come back to it" {
   expect not is_accepted(["@C1>", "hq##"], "→→→←→")
 }
-
-test "a hint gives the next move, or the number of turns to rewind" {
-  sample = Puzzle.checked("", "", read_room(["@C1>", "hq##"], ["C"]), read_walk("→·→→"))
-    else panic("it's crossed")
-  expect sample.hint([]) == :play(:right) and sample.hint([:right]) == :play(:rest)
-  expect sample.hint(read_walk("→↓→")) == :rewind(2)
-    and sample.hint(read_walk("↓·→→↑")) == :rewind(5)
-  expect sample.hint(sample.walk) is none
-}

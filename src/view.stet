@@ -6,8 +6,8 @@ import ./app { App }
 import ./forecast { Forecast }
 import ./hall_view
 import ./help_view
+import ./hints { Hint }
 import ./palette { blank, bold, ink }
-import ./puzzle { Hint }
 import ./ripples
 import ./room { Move }
 import ./strip_view
