@@ -54,12 +54,7 @@ pub fn draw(ahead: Forecast, shown_turn: Size, columns: Size) -> Frame {
     frame.put(column, lane_row(:lead), "?{cue.note.letter}", badge(note_color(cue.note)))
   }
 
-  if marked_move(ahead, window) is some(marked) {
-    draw_rewound_caption(edit frame, marked, ahead.now.is_won())
-  } else if not ahead.now.is_won() {
-    draw_caption(edit frame, shown_turn, cues.first())
-  }
-
+  draw_caption(edit frame, caption(ahead, window, cues.first()))
   frame
 }
 
@@ -139,41 +134,58 @@ fn draw_count_out_of_sight(edit frame: Frame, ahead: Forecast, figure: Figure, w
   frame.put(window.column_of(window.last + 1), lane_row(figure), text, ink(figure_color(figure)))
 }
 
-fn draw_rewound_caption(edit frame: Frame, marked: Size, reaches_exit: Bool) {
-  plain = ink(palette.faint)
-  runs = [
-    Run { text: "Move {marked} plays on turns ", style: plain },
-    Run { text: "{marked}", style: ink(figure_color(:lead)) },
-    Run { text: ", ", style: plain },
-    Run { text: "{marked * Figure.half.period}", style: ink(figure_color(:half)) },
-    Run { text: " and ", style: plain },
-    Run { text: "{marked * Figure.quarter.period}", style: ink(figure_color(:quarter)) },
-    Run { text: ".", style: plain },
-    Run {
-      text: if reaches_exit { " The walk reaches the exit." } else { "" },
-      style: ink(palette.mint),
-    },
-  ]
-
-  // From move 10,000 on, it may need the margin too.
+// It lines up with the turns, but from move 10,000 on it may need the labels' columns too.
+fn draw_caption(edit frame: Frame, runs: [Run]) {
   width = runs.sum(run => run.text.size)
   frame.put_row(min(label_columns, frame.columns - width), caption_row, runs)
 }
 
-fn draw_caption(edit frame: Frame, turn: Size, cue: Cue?) {
-  plain = ink(palette.faint)
-  frame.put(label_columns, caption_row, "", plain)
-  if cue is some(Cue { turn: due, note }) {
-    when = if due == turn + 1 { "with your next move" } else { "in exactly {due - turn} moves" }
-    frame.append("A door opens on turn {due} if you step onto ", ink(palette.gold))
-    frame.append(note.letter, bold(note_color(note)))
-    frame.append(" {when}.", ink(palette.gold))
-    return
+fn caption(ahead: Forecast, window: Window, first_cue: Cue?) -> List<Run> {
+  if marked_move(ahead, window) is some(marked) {
+    return marked_move_caption(marked, ahead.now.is_won())
   }
 
-  frame.append("Your next move echoes on turn ", plain)
-  frame.append("{(turn + 1) * Figure.half.period}", ink(figure_color(:half)))
-  frame.append(", and again on turn ", plain)
-  frame.append("{(turn + 1) * Figure.quarter.period}", ink(figure_color(:quarter)))
-  frame.append(".", plain)
+  if ahead.now.is_won() { return [] }
+  if first_cue is some(cue) { return cue_caption(cue, ahead.now.turn()) }
+  next_move_caption(ahead.now.turn() + 1)
+}
+
+fn marked_move_caption(move_number: Size, reaches_exit: Bool) -> List<Run> {
+  [
+    words("Move {move_number} plays on turns "),
+    turn_of(move_number, :lead),
+    words(", "),
+    turn_of(move_number, :half),
+    words(" and "),
+    turn_of(move_number, :quarter),
+    words("."),
+    words(if reaches_exit { " The walk reaches the exit." } else { "" }, palette.mint),
+  ]
+}
+
+fn cue_caption(cue: Cue, turn: Size) -> List<Run> {
+  moves = cue.turn - turn
+  when = if moves == 1 { "with your next move" } else { "in exactly {moves} moves" }
+  [
+    words("A door opens on turn {cue.turn} if you step onto ", palette.gold),
+    Run { text: cue.note.letter, style: bold(note_color(cue.note)) },
+    words(" {when}.", palette.gold),
+  ]
+}
+
+fn next_move_caption(move_number: Size) -> List<Run> {
+  [
+    words("Your next move echoes on turn "),
+    turn_of(move_number, :half),
+    words(", and again on turn "),
+    turn_of(move_number, :quarter),
+    words("."),
+  ]
+}
+
+fn words(take text: Text, color: Rgb = palette.faint) -> Run { Run { text, style: ink(color) } }
+
+// The turn on which the figure performs that move, in the figure's color.
+fn turn_of(move_number: Size, figure: Figure) -> Run {
+  words("{move_number * figure.period}", figure_color(figure))
 }
