@@ -1,4 +1,7 @@
 // The colors and marks. Everything has a mark of its own, so the game is playable without color.
+//
+// For a terminal with 16 colors, sixteen_colors.stet repairs the frame after it's drawn. It knows
+// some of these colors by their exact values, so read it before you add, reuse or mix one.
 import extra/tui { Color, Frame, Style }
 import ./room { Figure, Note }
 
@@ -40,6 +43,7 @@ pub table note_color(note: Note) -> Rgb {
 
 pub type Percent = Int where 0 <= it <= 100
 
+// The result is a new color, which sixteen_colors.stet won't recognize.
 pub fn Rgb.mix(self, other: Rgb, share: Percent) -> Rgb {
   rgb(
     blend(@red, other.red, share),
@@ -67,37 +71,4 @@ pub fn blank(columns: Size, rows: Size) -> Frame {
   frame
 }
 
-const gray: Color = :numbered(8)
-const light_gray: Color = :white
-
-// The nearest of a terminal's 16 colors to each of these is dark blue, which hardly shows on black.
-const stand_ins = [(stone, gray), (slate, gray), (faint, light_gray), (mist, light_gray)]
-
-pub fn adapt_to_16_colors(edit frame: Frame) {
-  var rows = frame.runs()
-  for row, edit runs in rows {
-    for edit run in runs {
-      for (color, stand_in) in stand_ins {
-        if run.style.color == color.on_terminal() { run.style.color = stand_in }
-      }
-
-      if not run.text.is_blank() { keep_notes_legible(edit run.style) }
-    }
-
-    // The runs leave out the spaces at the end of the row.
-    frame.put(0, row, " ".repeat(frame.columns), Style { ..ink(mist), color: light_gray })
-    frame.put_row(0, row, runs)
-  }
-}
-
-fn keep_notes_legible(edit style: Style) {
-  // With so few colors, a tint behind a note becomes a strong color, and often the note's own.
-  if Note.all.any(note => style.color == note_color(note).on_terminal()) {
-    style.background = night.on_terminal()
-  }
-
-  // A ringing note is dark on its own color, and xterm draws bold black as gray.
-  if style.color == night.on_terminal() { style.bold = false }
-}
-
-fn Rgb.on_terminal(self) -> Color { :rgb(@red, @green, @blue) }
+pub fn Rgb.on_terminal(self) -> Color { :rgb(@red, @green, @blue) }

@@ -12,6 +12,7 @@ import ./sight { Seen }
 import ./sitting {
   hall_top, key_line, message_top, play, resume, rewound_keys_top, strip_top, usual_seed,
 }
+import ./sixteen_colors
 import ./strip_view
 
 // Whether a terminal with so few colors draws the run's text in the color of its background.
@@ -172,7 +173,7 @@ test "with 16 colors, each of the seven notes can be read wherever it's drawn" {
       var frame = blank(80, 24)
       frame.put_frame(0, hall_top, hall_view.draw(ahead, []))
       frame.put_frame(0, strip_top, strip_view.draw(ahead, shown_turn, 80))
-      adapt_to_16_colors(edit frame)
+      sixteen_colors.repair(edit frame)
       check_note_letters(frame)
     }
   }

@@ -10,6 +10,7 @@ import ./hints { Hint }
 import ./palette { blank, bold, ink }
 import ./ripples
 import ./room { Move }
+import ./sixteen_colors
 import ./strip_view
 
 // The game is laid out on a stage of this size, in the middle of the terminal.
@@ -124,7 +125,7 @@ fn draw(edit screen: Frame, game: App, support: ColorSupport) {
   if game.shows_help { help_view.draw(edit stage) } else { draw_game(edit stage, game) }
   screen.put_frame(0, 0, blank(screen.columns, screen.rows))
   screen.put_frame((screen.columns - stage_columns) / 2, (screen.rows - stage_rows) / 2, stage)
-  if support is :ansi16 { palette.adapt_to_16_colors(edit screen) }
+  if support is :ansi16 { sixteen_colors.repair(edit screen) }
 }
 
 fn draw_game(edit stage: Frame, game: App) {
