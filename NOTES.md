@@ -18,16 +18,14 @@
 ## Other rules
 
 ### Crossing a room
-- A rest is a move too. It takes a turn, and the echoes repeat it.
-- A tile chimes when a figure steps onto it. Standing on it, resting or bumping into a wall is silent.
+- Standing on a chime, resting or bumping into a wall is silent.
 - Any figure may sound any of a door's notes, however far from the door. Extra notes do no harm.
 - A door opens at the end of its turn, so it still absorbs a move that's made on that turn.
 - Figures pass through each other, and may share a tile.
-- A room is crossed when you reach the exit. The echoes needn't.
-- There's no limit on turns. Par is the length of the walk that the room was built around, and can sometimes be beaten.
+- There's no limit on turns.
 
 ### The rooms
-- You can visit any room at any time. Changing rooms hides the hints.
+- You can visit any room at any time. Changing rooms hides the hints, and undo never changes rooms.
 - Generated rooms get harder from room 6 to room 19, and then the harder kinds repeat with new halls. They include dim chimes that no door needs.
 - No file is written, so nothing is kept after you quit.
 
