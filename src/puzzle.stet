@@ -74,7 +74,6 @@ proof fn stays_on_near_side(attempt: Crossing, door: Size, area: Map<Spot, Int>,
     stays_on_near_side(attempt, door, area, count - 1)
     step = attempt.part(:lead)[count - 1]
     prove has_neighbors(attempt.room, [attempt.room.doors[door].spot], area, step.from)
-    prove area.has(step.to)
   }
 }
 

@@ -19,7 +19,7 @@ pub proof fn no_way_is_shorter(given: Puzzle, now: Crossing, rival: Crossing) {
 
   takes_the_same_steps(now, rival)
   gains_at_most_one_a_turn(given, rival, now.turn(), rival.turn())
-  has_a_way_out(given, rival)
+  has_a_way_out(given, rival)  // The rival ends at a distance of 0.
 }
 
 // The room's own walk is one of those.

@@ -57,6 +57,7 @@ fn led_from_the_start(take game: App) -> App {
 
   var now = game.visit.shown_crossing()
   for turn in 0..game.visit.puzzle.par() {
+    // As in the other loops, `now` is how things stand on the shown turn.
     invariant now.room == game.visit.puzzle.room and now.walk == game.visit.shown_moves()
     invariant game.is_in_same_room(old game) and game.visit.shown_turn == turn
     invariant hints.will_make_par(game.visit.puzzle, now)

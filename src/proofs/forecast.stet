@@ -14,15 +14,11 @@ proof fn agrees_through(ahead: Forecast, actual: Crossing, turn: Size) {
 
   if turn > 0 {
     agrees_through(ahead, actual, turn - 1)
-    prove every door in 0..actual.opened_on.size {
-      opened_before(actual.opened_on, door, turn)
-        == opened_before(ahead.later.opened_on, door, turn)
-    }
 
     // With the same doors open, each figure takes the same step in both.
     next_step_agrees(ahead, actual, :lead, turn)
     next_step_agrees(ahead, actual, :half, turn)
-    next_step_agrees(ahead, actual, :quarter, turn)
+    next_step_agrees(ahead, actual, :quarter, turn)  // The prover could do without this one.
 
     // So the same notes sound, and a door that was expected on this turn opens.
     prove every door in 0..actual.opened_on.size {
@@ -47,7 +43,7 @@ proof fn next_step_agrees(ahead: Forecast, actual: Crossing, figure: Figure, tur
   }
 
   require shares_steps(ahead, actual, figure, (turn - 1) / pace(figure))
-  claim shares_steps(ahead, actual, figure, turn / pace(figure)) by { cases figure }
+  claim shares_steps(ahead, actual, figure, turn / pace(figure))
 }
 
 proof fn foreseen_door_opens(ahead: Forecast, actual: Crossing, door: Size, turn: Size) {
