@@ -84,7 +84,7 @@ If several steps qualify, you get the room's own next move if you're on its walk
 The proofs are about the game's state. What the screen shows of it, and which key does what, are only tested. The proofs don't rule out a crash or a hang. `stet prove --list-claims` lists the exact claims, and `stet test --scripts` runs the tests.
 
 ### Proved
-**The figures and doors obey the rules.** Each echo performs your moves in order at its own speed, and skips none. A step goes one tile the way that it points, unless a wall or a shut door absorbs it. A door opens exactly when figures step onto all its notes in one turn, and no later move shuts it.
+**The figures and doors obey the rules.** Each echo performs your moves in order at its own speed, and skips none. A move takes its figure one tile the way that it points, unless it's a rest, or a wall or a shut door absorbs it. A door opens exactly when figures step onto all its notes in one turn, and no later move shuts it.
 
 **You never lose a walk.** Undo brings back the walk and the shown turn exactly, and each room keeps all that can be undone in it. Looking at another turn or showing hints changes no walk. A revision changes just the one move, drops only the moves after the exit, and plays out as if you'd typed the new walk afresh.
 
@@ -96,7 +96,7 @@ The proofs are about the game's state. What the screen shows of it, and which ke
 The room's own walk opens every door and ends at the exit, each door bars the way, and the distances that the hints go by are the shortest. It's proved that in a room which passes this check, no walk reaches the exit while a door is shut. A lesson that failed would stop the build, and a generated room would stop with a panic before it was shown.
 
 ### Only tested
-- **The drawing** of the hall and the strip is compared with a plain model of the rules, on every turn of the lessons and on random walks. So are rewinding, revising, undo and the hints' words, on random keys.
+- **The drawing** of the hall and the strip is compared with a plain model of the rules, on every turn of the lessons and on random walks. So is what the screen shows after random keys that rewind, revise, undo and ask for hints.
 - **The cues** are compared with a search of the model's walks, to see that none is missing and that each is for the right door.
 - **The colors** are measured for contrast with 16 colors, 256 colors and true color, once the ripples that spread from a note have died away.
 - **The generator** is tried on many seeds, to see that it comes up with a room whose doors open on the turns that its advice names.
